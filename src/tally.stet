@@ -1,0 +1,35 @@
+// Counts outcomes of one kind, both exactly and with the old ones faded.
+
+pub type HalfLife = Duration where it > 0s
+
+// An outcome weighs 1 at the time of its attempt, and half as much after each half-life. The
+// weights are kept as one sum, as of the newest attempt, so that time can pass with no work here.
+pub type Tally { pub readonly count: Size = 0, weight: F64 = 0.0, newest: Moment = Moment.epoch() }
+
+pub fn Tally.add(edit self, attempted_at: Moment, half_life: HalfLife?) {
+  newest = if @count == 0 { attempted_at } else { max(@newest, attempted_at) }
+  @weight = @weight_at(newest, half_life) + faded(newest - attempted_at, half_life)
+  @newest = newest
+  @count += 1
+}
+
+// Takes back an outcome that was added with the same time.
+pub fn Tally.remove(edit self, attempted_at: Moment, half_life: HalfLife?) {
+  require @count > 0
+
+  // Rounding can leave a trace of the outcome, or take a trace too much.
+  rest = @weight - faded(@newest - attempted_at, half_life)
+  @weight = if @count > 1 and rest > 0.0 { rest } else { 0.0 }
+  @count -= 1
+}
+
+// Returns what the outcomes weigh at a time that's no earlier than any of their attempts.
+pub fn Tally.weight_at(self, now: Moment, half_life: HalfLife?) -> F64 {
+  if @count == 0 { 0.0 } else { @weight * faded(now - @newest, half_life) }
+}
+
+// Returns what one outcome of this age weighs. With no half-life, nothing fades.
+fn faded(age: Duration, half_life: HalfLife?) -> F64 {
+  period = half_life else return 1.0
+  (-F64(age.micros()) / F64(period.micros())).exp2()
+}

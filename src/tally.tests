@@ -1,0 +1,58 @@
+const start = Moment.epoch()
+
+test "an outcome's weight halves with each half-life, and its count stays" {
+  var tally = Tally {}
+  tally.add(start, 1h)
+  expect tally.weight_at(start, 1h) == 1.0
+  expect tally.weight_at(start + 30m, 1h).is_near(0.5.sqrt(), 1e-15)
+  expect tally.weight_at(start + 3h, 1h) == 0.125
+  expect tally.count == 1
+}
+
+test "with no half-life, nothing fades" {
+  var tally = Tally {}
+  tally.add(start, none)
+  tally.add(start + 1000h, none)
+  expect tally.weight_at(start + 9000h, none) == 2.0
+}
+
+test "an outcome that's added late weighs as if it had been added on time" {
+  var tally = Tally {}
+  tally.add(start + 2h, 1h)
+  tally.add(start, 1h)
+  expect tally.weight_at(start + 2h, 1h) == 1.25
+}
+
+test "removing an outcome takes away what it weighs by then" {
+  var tally = Tally {}
+  tally.add(start, 1h)
+  tally.add(start + 2h, 1h)
+  tally.remove(start, 1h)
+  expect tally.count == 1 and tally.weight_at(start + 2h, 1h) == 1.0
+}
+
+test "the first and last possible times work with the shortest half-life" {
+  first = start - Duration.from_seconds(Int.max_value())
+  last = start + Duration.from_seconds(Int.max_value())
+  var tally = Tally {}
+  tally.add(first, 1us)
+  expect tally.weight_at(first, 1us) == 1.0 and tally.weight_at(last, 1us) == 0.0
+  tally.add(last, 1us)
+  tally.remove(first, 1us)
+  expect tally.weight_at(last, 1us) == 1.0
+}
+
+test "the weight is that of the outcomes that remain" (minutes: List<u8>) {
+  times = minutes.map(minute => start + Int(minute) * 1m)
+  now = start + 255m
+  var tally = Tally {}
+  for time in times { tally.add(time, 20m) }
+  for index, time in times {
+    tally.remove(time, 20m)
+    expected = minutes[index + 1..].sum(minute => 0.5.pow(F64(255 - minute) / 20.0))
+    expect tally.weight_at(now, 20m).is_near(expected, 1e-11)
+    expect tally.weight_at(now, 20m) >= 0.0
+  }
+
+  expect tally.count == 0 and tally.weight_at(now, 20m) == 0.0
+}
