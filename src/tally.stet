@@ -6,6 +6,8 @@ pub type HalfLife = Duration where it > 0s
 // weights are kept as one sum, as of the newest attempt, so that time can pass with no work here.
 pub type Tally { pub readonly count: Size = 0, weight: F64 = 0.0, newest: Moment = Moment.epoch() }
 
+pub fn Tally.new() -> Tally { Tally {} }
+
 pub fn Tally.add(edit self, attempted_at: Moment, half_life: HalfLife?) {
   newest = if @count == 0 { attempted_at } else { max(@newest, attempted_at) }
   @weight = @weight_at(newest, half_life) + faded(newest - attempted_at, half_life)

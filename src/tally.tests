@@ -1,7 +1,7 @@
 const start = Moment.epoch()
 
 test "an outcome's weight halves with each half-life, and its count stays" {
-  var tally = Tally {}
+  var tally = Tally()
   tally.add(start, 1h)
   expect tally.weight_at(start, 1h) == 1.0
   expect tally.weight_at(start + 30m, 1h).is_near(0.5.sqrt(), 1e-15)
@@ -10,21 +10,21 @@ test "an outcome's weight halves with each half-life, and its count stays" {
 }
 
 test "with no half-life, nothing fades" {
-  var tally = Tally {}
+  var tally = Tally()
   tally.add(start, none)
   tally.add(start + 1000h, none)
   expect tally.weight_at(start + 9000h, none) == 2.0
 }
 
 test "an outcome that's added late weighs as if it had been added on time" {
-  var tally = Tally {}
+  var tally = Tally()
   tally.add(start + 2h, 1h)
   tally.add(start, 1h)
   expect tally.weight_at(start + 2h, 1h) == 1.25
 }
 
 test "removing an outcome takes away what it weighs by then" {
-  var tally = Tally {}
+  var tally = Tally()
   tally.add(start, 1h)
   tally.add(start + 2h, 1h)
   tally.remove(start, 1h)
@@ -34,7 +34,7 @@ test "removing an outcome takes away what it weighs by then" {
 test "the first and last possible times work with the shortest half-life" {
   first = start - Duration.from_seconds(Int.max_value())
   last = start + Duration.from_seconds(Int.max_value())
-  var tally = Tally {}
+  var tally = Tally()
   tally.add(first, 1us)
   expect tally.weight_at(first, 1us) == 1.0 and tally.weight_at(last, 1us) == 0.0
   tally.add(last, 1us)
@@ -45,7 +45,7 @@ test "the first and last possible times work with the shortest half-life" {
 test "the weight is that of the outcomes that remain" (minutes: List<u8>) {
   times = minutes.map(minute => start + Int(minute) * 1m)
   now = start + 255m
-  var tally = Tally {}
+  var tally = Tally()
   for time in times { tally.add(time, 20m) }
   for index, time in times {
     tally.remove(time, 20m)

@@ -1,0 +1,102 @@
+// Keeps the tickets, and the record that they add up to for each option. It knows options only by
+// number, and makes no choices.
+
+import ./policy { Policy }
+import ./record { Outcome, Record }
+import ./ticket { Ticket }
+
+const earliest_time = Moment.epoch() - Duration.from_seconds(Int.max_value())
+
+pub type Status = pending | settled(Outcome)
+
+// What a report did. It's `repeated`, and changed nothing, if the last one said the same.
+pub type Effect = recorded | corrected | repeated
+
+// Why a report was refused.
+pub type Refusal = unknown
+
+Refusal is Shown {
+  fn text(self) -> Text {
+    match self {
+      :unknown => "this bandit didn't issue the ticket"
+    }
+  }
+}
+
+pub data Counts { issued: Size = 0, pending: Size = 0, settled: Size = 0 }
+
+type Entry { option: Size, stamp: u32, issued_at: Moment, status: Status }
+
+pub type Ledger {
+  pub readonly policy: Policy,
+  pub readonly now: Moment = earliest_time,
+  pub readonly counts: Counts = Counts {},
+  pub readonly records: List<Record> = [],
+  open: Deque<Entry> = Deque(),  // The tickets, oldest first.
+}
+
+pub fn Ledger.new(policy: Policy) -> Ledger { Ledger { policy } }
+
+// Starts an empty record, and returns the number of its option.
+pub fn Ledger.add_option(edit self) -> Size {
+  @records.push(Record {})
+  @records.size - 1
+}
+
+pub fn Ledger.issue(edit self, option: Size, stamp: u32) -> Ticket {
+  require option < @records.size
+
+  ticket = Ticket { number: @counts.issued, stamp }
+  @open.push_back(Entry { option, stamp, issued_at: @now, status: :pending })
+  @counts.issued += 1
+  @counts.pending += 1
+  ticket
+}
+
+pub fn Ledger.status(self, ticket: Ticket) -> Status? { @open[try @position(ticket)].status }
+
+pub fn Ledger.report(edit self, ticket: Ticket, outcome: Outcome) -> Effect fails Refusal {
+  position = @position(ticket) else fail :unknown
+  effect: Effect = match @open[position].status {
+    :pending => :recorded
+    :settled(earlier) => if earlier == outcome { :repeated } else { :corrected }
+  }
+
+  @set_status(position, :settled(outcome))
+  effect
+}
+
+// Moves the time on. An earlier time changes nothing.
+pub fn Ledger.advance(edit self, now: Moment) { @now = max(@now, now) }
+
+// Returns where a ticket is among the open ones.
+fn Ledger.position(self, ticket: Ticket) -> Size? {
+  entry = try @open.get(ticket.number)
+  if entry.stamp == ticket.stamp { ticket.number } else { none }
+}
+
+// Every change to a ticket comes through here, which keeps the counts and the records in step.
+fn Ledger.set_status(edit self, position: Size, status: Status) {
+  edit entry = @open[position]
+  before = counted_as(entry.status)
+  after = counted_as(status)
+  @records[entry.option].recount(before, after, entry.issued_at, @policy.half_life)
+  @counts.of(entry.status) -= 1
+  @counts.of(status) += 1
+  entry.status = status
+}
+
+fn Counts.of(self, status: Status) -> edit Size {
+  match status {
+    :pending => @pending
+    :settled(_) => @settled
+  }
+}
+
+// Returns the outcome that a ticket adds to its option's record, if any.
+fn counted_as(status: Status) -> Outcome? {
+  match status {
+    :pending => none
+    :settled(outcome) => outcome
+  }
+}

@@ -1,0 +1,54 @@
+const start = Moment.epoch()
+const hourly = Policy { half_life: 1h }
+
+// Returns a ledger that has one option and one pending ticket, which was issued at the start.
+fn with_ticket(policy: Policy) -> (Ledger, Ticket) {
+  var ledger = Ledger.new(policy)
+  ledger.advance(start)
+  ticket = ledger.issue(ledger.add_option(), 7)
+  (ledger, ticket)
+}
+
+fn Ledger.successes_and_failures(self) -> (Int, Int) {
+  (@records[0].successes.count, @records[0].failures.count)
+}
+
+test "a pending ticket counts as nothing" {
+  (ledger, ticket) = with_ticket(hourly)
+  expect ledger.status(ticket) == :pending
+  expect ledger.counts == Counts { issued: 1, pending: 1 }
+  expect ledger.successes_and_failures() == (0, 0)
+}
+
+test "a report that's repeated counts once" {
+  var (ledger, ticket) = with_ticket(hourly)
+  expect ledger.report(ticket, :success) == :recorded
+  expect ledger.report(ticket, :success) == :repeated
+  expect ledger.counts == Counts { issued: 1, settled: 1 }
+  expect ledger.successes_and_failures() == (1, 0)
+}
+
+test "a correction replaces the earlier report, and is as old as its ticket" {
+  var (ledger, ticket) = with_ticket(hourly)
+  _ = ledger.report(ticket, :success)
+  ledger.advance(start + 2h)
+  expect ledger.report(ticket, :failure) == :corrected
+  expect ledger.status(ticket) == :settled(:failure)
+  expect ledger.counts == Counts { issued: 1, settled: 1 }
+  expect ledger.successes_and_failures() == (0, 1)
+  expect ledger.records[0].failures.weight_at(ledger.now, 1h) == 0.25
+}
+
+test "a ticket that wasn't issued is refused" {
+  var (ledger, ticket) = with_ticket(hourly)
+  other = each(Ticket { ..ticket, number: 1 }, Ticket { ..ticket, stamp: 8 })
+  expect ledger.status(other) is none
+  expect ledger.report(other, :success) fails :unknown
+  expect ledger.counts == Counts { issued: 1, pending: 1 }
+}
+
+test "time never goes back" {
+  var (ledger, _) = with_ticket(hourly)
+  ledger.advance(start - 1h)
+  expect ledger.now == start
+}
