@@ -17,11 +17,13 @@ import ./src/ticket
 pub type Counts = ledger.Counts
 pub type Effect = ledger.Effect
 pub type HalfLife = tally.HalfLife
+pub type LateReports = policy.LateReports
 pub type Outcome = record.Outcome
 pub type Policy = policy.Policy
 pub type Refusal = ledger.Refusal
 pub type Status = ledger.Status
 pub type Ticket = ticket.Ticket
+pub type Unanswered = policy.Unanswered
 
 // Options are numbered from 0 in the order that they were added, and no number is used twice. Use
 // an id only with the bandit that it came from.
@@ -97,8 +99,8 @@ pub fn Bandit.report(edit self, ticket: Ticket, outcome: Outcome, now: Moment) -
   @ledger.report(ticket, outcome)
 }
 
-// Moves the bandit's time on. `choose` and `report` do this too, so it's only needed to bring
-// `status`, `counts` and `standing` up to date.
+// Moves the bandit's time on, and expires the tickets that are due. `choose` and `report` do this
+// too, so it's only needed to bring `status`, `counts` and `standing` up to date.
 pub fn Bandit.advance(edit self, now: Moment) { @ledger.advance(now) }
 
 // Returns none for a ticket that this bandit didn't issue.

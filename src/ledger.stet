@@ -7,23 +7,25 @@ import ./ticket { Ticket }
 
 const earliest_time = Moment.epoch() - Duration.from_seconds(Int.max_value())
 
-pub type Status = pending | settled(Outcome)
+pub type Status = pending | settled(Outcome) | expired
 
-// What a report did. It's `repeated`, and changed nothing, if the last one said the same.
-pub type Effect = recorded | corrected | repeated
+// What a report did. It's `recorded_late` if the ticket had expired, and `repeated` if the last
+// report said the same, so that nothing changed.
+pub type Effect = recorded | recorded_late | corrected | repeated
 
 // Why a report was refused.
-pub type Refusal = unknown
+pub type Refusal = unknown | expired
 
 Refusal is Shown {
   fn text(self) -> Text {
     match self {
       :unknown => "this bandit didn't issue the ticket"
+      :expired => "the ticket has expired, and the policy refuses late reports"
     }
   }
 }
 
-pub data Counts { issued: Size = 0, pending: Size = 0, settled: Size = 0 }
+pub data Counts { issued: Size = 0, pending: Size = 0, settled: Size = 0, expired: Size = 0 }
 
 type Entry { option: Size, stamp: u32, issued_at: Moment, status: Status }
 
@@ -33,6 +35,7 @@ pub type Ledger {
   pub readonly counts: Counts = Counts {},
   pub readonly records: List<Record> = [],
   open: Deque<Entry> = Deque(),  // The tickets, oldest first.
+  overdue: Size = 0,  // How many of those are past their time to expire. None of them is pending.
 }
 
 pub fn Ledger.new(policy: Policy) -> Ledger { Ledger { policy } }
@@ -60,14 +63,22 @@ pub fn Ledger.report(edit self, ticket: Ticket, outcome: Outcome) -> Effect fail
   effect: Effect = match @open[position].status {
     :pending => :recorded
     :settled(earlier) => if earlier == outcome { :repeated } else { :corrected }
+    :expired => if @policy.late_reports == :accepted { :recorded_late } else { fail :expired }
   }
 
   @set_status(position, :settled(outcome))
   effect
 }
 
-// Moves the time on. An earlier time changes nothing.
-pub fn Ledger.advance(edit self, now: Moment) { @now = max(@now, now) }
+// Moves the time on, and expires the tickets that are due. An earlier time changes nothing, which
+// keeps the tickets in the order of their deadlines.
+pub fn Ledger.advance(edit self, now: Moment) {
+  @now = max(@now, now)
+  while @overdue < @open.size and @now - @open[@overdue].issued_at >= @policy.expire_after {
+    if @open[@overdue].status is :pending { @set_status(@overdue, :expired) }
+    @overdue += 1
+  }
+}
 
 // Returns where a ticket is among the open ones.
 fn Ledger.position(self, ticket: Ticket) -> Size? {
@@ -78,8 +89,8 @@ fn Ledger.position(self, ticket: Ticket) -> Size? {
 // Every change to a ticket comes through here, which keeps the counts and the records in step.
 fn Ledger.set_status(edit self, position: Size, status: Status) {
   edit entry = @open[position]
-  before = counted_as(entry.status)
-  after = counted_as(status)
+  before = counted_as(entry.status, @policy)
+  after = counted_as(status, @policy)
   @records[entry.option].recount(before, after, entry.issued_at, @policy.half_life)
   @counts.of(entry.status) -= 1
   @counts.of(status) += 1
@@ -90,13 +101,15 @@ fn Counts.of(self, status: Status) -> edit Size {
   match status {
     :pending => @pending
     :settled(_) => @settled
+    :expired => @expired
   }
 }
 
 // Returns the outcome that a ticket adds to its option's record, if any.
-fn counted_as(status: Status) -> Outcome? {
+fn counted_as(status: Status, policy: Policy) -> Outcome? {
   match status {
     :pending => none
     :settled(outcome) => outcome
+    :expired => if policy.unanswered is :counted_as(outcome) { outcome } else { none }
   }
 }

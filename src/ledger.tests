@@ -1,5 +1,11 @@
 const start = Moment.epoch()
-const hourly = Policy { half_life: 1h }
+
+const hourly = Policy {
+  expire_after: 3h,
+  unanswered: :ignored,
+  late_reports: :accepted,
+  half_life: 1h,
+}
 
 // Returns a ledger that has one option and one pending ticket, which was issued at the start.
 fn with_ticket(policy: Policy) -> (Ledger, Ticket) {
@@ -51,4 +57,48 @@ test "time never goes back" {
   var (ledger, _) = with_ticket(hourly)
   ledger.advance(start - 1h)
   expect ledger.now == start
+}
+
+const strict = Policy { ..hourly, unanswered: :counted_as(:failure) }
+
+test "a ticket counts as nothing until its deadline, and then as the policy says" {
+  (unanswered, expected) = each(
+    (hourly.unanswered, (0, 0)),
+    (:counted_as(:success), (1, 0)),
+    (:counted_as(:failure), (0, 1)),
+  )
+
+  var (ledger, ticket) = with_ticket(Policy { ..hourly, unanswered })
+  ledger.advance(start + 3h - 1us)
+  expect ledger.status(ticket) == :pending and ledger.successes_and_failures() == (0, 0)
+  ledger.advance(start + 3h)
+  expect ledger.status(ticket) == :expired and ledger.successes_and_failures() == expected
+  expect ledger.counts == Counts { issued: 1, expired: 1 }
+}
+
+test "a ticket that was answered doesn't expire" {
+  var (ledger, ticket) = with_ticket(strict)
+  _ = ledger.report(ticket, :success)
+  ledger.advance(start + 3h)
+  expect ledger.status(ticket) == :settled(:success) and ledger.successes_and_failures() == (1, 0)
+}
+
+test "a late report replaces what the expiry counted as" {
+  var (ledger, ticket) = with_ticket(strict)
+  ledger.advance(start + 3h)
+  (outcome, expected) = each((Outcome.success, (1, 0)), (Outcome.failure, (0, 1)))
+  expect ledger.report(ticket, outcome) == :recorded_late
+  expect ledger.successes_and_failures() == expected
+  expect ledger.counts == Counts { issued: 1, settled: 1 }
+}
+
+test "a policy that refuses late reports still takes corrections" {
+  var (ledger, answered) = with_ticket(Policy { ..strict, late_reports: :refused })
+  unanswered = ledger.issue(0, 8)
+  _ = ledger.report(answered, :success)
+  ledger.advance(start + 3h)
+  expect ledger.report(unanswered, :success) fails :expired
+  expect ledger.report(answered, :failure) == :corrected
+  expect ledger.counts == Counts { issued: 2, settled: 1, expired: 1 }
+  expect ledger.successes_and_failures() == (0, 2)
 }

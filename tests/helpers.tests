@@ -1,4 +1,10 @@
 import bandit { Policy }
 
 pub const start = Moment.epoch()
-pub const hourly = Policy { half_life: 1h }
+
+pub const hourly = Policy {
+  expire_after: 3h,
+  unanswered: :ignored,
+  late_reports: :accepted,
+  half_life: 1h,
+}
