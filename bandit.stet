@@ -99,11 +99,11 @@ pub fn Bandit.report(edit self, ticket: Ticket, outcome: Outcome, now: Moment) -
   @ledger.report(ticket, outcome)
 }
 
-// Moves the bandit's time on, and expires the tickets that are due. `choose` and `report` do this
-// too, so it's only needed to bring `status`, `counts` and `standing` up to date.
+// Moves the bandit's time on, and expires and closes the tickets that are due. `choose` and
+// `report` do this too, so it's only needed to bring `status`, `counts` and `standing` up to date.
 pub fn Bandit.advance(edit self, now: Moment) { @ledger.advance(now) }
 
-// Returns none for a ticket that this bandit didn't issue.
+// Returns none for a ticket that's closed, or that this bandit didn't issue.
 pub fn Bandit.status(self, ticket: Ticket) -> Status? { @ledger.status(ticket) }
 
 // Counts all the tickets that were ever issued.

@@ -13,14 +13,15 @@ pub type Status = pending | settled(Outcome) | expired
 // report said the same, so that nothing changed.
 pub type Effect = recorded | recorded_late | corrected | repeated
 
-// Why a report was refused.
-pub type Refusal = unknown | expired
+// Why a report was refused. A closed ticket's stamp is gone, so only its number says it's `closed`.
+pub type Refusal = unknown | expired | closed
 
 Refusal is Shown {
   fn text(self) -> Text {
     match self {
       :unknown => "this bandit didn't issue the ticket"
       :expired => "the ticket has expired, and the policy refuses late reports"
+      :closed => "the ticket is closed, since it's older than the policy's close_after"
     }
   }
 }
@@ -34,7 +35,7 @@ pub type Ledger {
   pub readonly now: Moment = earliest_time,
   pub readonly counts: Counts = Counts {},
   pub readonly records: List<Record> = [],
-  open: Deque<Entry> = Deque(),  // The tickets, oldest first.
+  open: Deque<Entry> = Deque(),  // The tickets that haven't been closed, oldest first.
   overdue: Size = 0,  // How many of those are past their time to expire. None of them is pending.
 }
 
@@ -59,6 +60,7 @@ pub fn Ledger.issue(edit self, option: Size, stamp: u32) -> Ticket {
 pub fn Ledger.status(self, ticket: Ticket) -> Status? { @open[try @position(ticket)].status }
 
 pub fn Ledger.report(edit self, ticket: Ticket, outcome: Outcome) -> Effect fails Refusal {
+  if ticket.number < @closed_count() { fail :closed }
   position = @position(ticket) else fail :unknown
   effect: Effect = match @open[position].status {
     :pending => :recorded
@@ -70,20 +72,28 @@ pub fn Ledger.report(edit self, ticket: Ticket, outcome: Outcome) -> Effect fail
   effect
 }
 
-// Moves the time on, and expires the tickets that are due. An earlier time changes nothing, which
-// keeps the tickets in the order of their deadlines.
+// Moves the time on, and expires and closes the tickets that are due. An earlier time changes
+// nothing, which keeps the tickets in the order of their deadlines.
 pub fn Ledger.advance(edit self, now: Moment) {
   @now = max(@now, now)
   while @overdue < @open.size and @now - @open[@overdue].issued_at >= @policy.expire_after {
     if @open[@overdue].status is :pending { @set_status(@overdue, :expired) }
     @overdue += 1
   }
+
+  while @overdue > 0 and @now - @open[0].issued_at >= @policy.close_after {
+    @open.pop_front()
+    @overdue -= 1
+  }
 }
+
+fn Ledger.closed_count(self) -> Size { @counts.issued - @open.size }
 
 // Returns where a ticket is among the open ones.
 fn Ledger.position(self, ticket: Ticket) -> Size? {
-  entry = try @open.get(ticket.number)
-  if entry.stamp == ticket.stamp { ticket.number } else { none }
+  position = ticket.number - @closed_count()
+  entry = try @open.get(position)
+  if entry.stamp == ticket.stamp { position } else { none }
 }
 
 // Every change to a ticket comes through here, which keeps the counts and the records in step.

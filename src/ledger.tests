@@ -4,6 +4,7 @@ const hourly = Policy {
   expire_after: 3h,
   unanswered: :ignored,
   late_reports: :accepted,
+  close_after: 5h,
   half_life: 1h,
 }
 
@@ -101,4 +102,34 @@ test "a policy that refuses late reports still takes corrections" {
   expect ledger.report(answered, :failure) == :corrected
   expect ledger.counts == Counts { issued: 2, settled: 1, expired: 1 }
   expect ledger.successes_and_failures() == (0, 2)
+}
+
+test "a closed ticket takes no more reports, and still counts" {
+  var (ledger, ticket) = with_ticket(hourly)
+  ledger.advance(start + 5h - 1us)
+  younger = ledger.issue(0, 8)
+  expect ledger.report(ticket, :success) == :recorded_late
+  ledger.advance(start + 5h)
+  expect ledger.status(ticket) is none and ledger.status(younger) == :pending
+  expect ledger.report(ticket, :failure) fails :closed
+  expect ledger.counts == Counts { issued: 2, pending: 1, settled: 1 }
+  expect ledger.successes_and_failures() == (1, 0)
+}
+
+test "a jump far into the future expires a ticket before closing it" {
+  var (ledger, _) = with_ticket(strict)
+  ledger.advance(start + Duration.from_seconds(Int.max_value()))
+  expect ledger.counts == Counts { issued: 1, expired: 1 }
+  expect ledger.successes_and_failures() == (0, 1) and ledger.open.is_empty()
+}
+
+test "steady traffic needs only the memory for the tickets that are open" {
+  var (ledger, _) = with_ticket(hourly)
+  for minute in 1..=2000 {
+    ledger.advance(start + minute * 1m)
+    _ = ledger.issue(0, 0)
+  }
+
+  expect ledger.open.size == 300
+  expect ledger.counts == Counts { issued: 2001, pending: 180, expired: 1821 }
 }

@@ -15,6 +15,10 @@ pub data Policy {
   unanswered: Unanswered,
   late_reports: LateReports,
 
+  // A ticket is closed this long after its issue. Its memory is freed, it takes no more reports,
+  // and what it counted as stands.
+  close_after: Duration,
+
   // An outcome's weight halves in this time. With none, evidence never fades.
   half_life: HalfLife?,
-} where 0s < expire_after
+} where 0s < expire_after <= close_after
