@@ -1,0 +1,167 @@
+// Compares the package with a model that keeps every ticket for ever, and works out each answer
+// from the whole list. It shares no code with the package.
+
+import bandit { Bandit, Counts, Effect, OptionId, Outcome, Policy, Refusal, Status, Ticket }
+import bandit { LateReports, Unanswered }
+import random
+import ./helpers { start }
+
+// Times are in whole minutes and limits are small, so that steps often land right on a deadline.
+type Limit = Int where 1 <= it <= 6
+type Jump = Int where -2 <= it <= 4
+
+data Rules {
+  expire_after: Limit,
+  unanswered: Unanswered,
+  late_reports: LateReports,
+  close_after: Limit,
+  half_life: Limit?,
+} where expire_after <= close_after
+
+data Attempt { ticket: Ticket, id: OptionId, minute: Int, last_report: Outcome? = none }
+
+type Model { rules: Rules, minute: Int = 0, attempts: List<Attempt> = [] }
+
+fn Model.status(self, attempt: Attempt) -> Status {
+  if attempt.last_report is some(outcome) { return :settled(outcome) }
+  if @minute < attempt.minute + @rules.expire_after { :pending } else { :expired }
+}
+
+fn Model.is_closed(self, attempt: Attempt) -> Bool {
+  @minute >= attempt.minute + @rules.close_after
+}
+
+fn Model.report(edit self, number: Int, outcome: Outcome) -> Effect fails Refusal {
+  status = @status(@attempts[number])
+  if @is_closed(@attempts[number]) { fail :closed }
+  if status == :expired and @rules.late_reports == :refused { fail :expired }
+  @attempts[number].last_report = outcome
+  if status == :pending { return :recorded }
+  if status == :expired { return :recorded_late }
+  if status == :settled(outcome) { :repeated } else { :corrected }
+}
+
+// Returns the weight of each attempt that counts as this outcome for this option.
+fn Model.weights(self, id: OptionId, outcome: Outcome) -> List<F64> {
+  counted = @attempts.filter(
+    attempt => attempt.id == id
+      and (attempt.last_report == outcome
+        or (@status(attempt) == :expired and @rules.unanswered == :counted_as(outcome)))
+  )
+
+  counted.map(attempt => match @rules.half_life {
+    some(half_life) => 0.5.pow(F64(@minute - attempt.minute) / F64(half_life))
+    none => 1.0
+  })
+}
+
+fn Model.expect_same(self, real: Bandit<Int>, ids: [OptionId]) {
+  expect real.counts() == Counts {
+    issued: @attempts.size,
+    pending: @attempts.count(attempt => @status(attempt) is :pending),
+    settled: @attempts.count(attempt => @status(attempt) is :settled(_)),
+    expired: @attempts.count(attempt => @status(attempt) is :expired),
+  }
+
+  for attempt in @attempts {
+    expect real.status(attempt.ticket)
+      == if @is_closed(attempt) { none } else { some(@status(attempt)) }
+  }
+
+  for id in ids {
+    standing = real.standing(id)
+    successes = @weights(id, :success)
+    failures = @weights(id, :failure)
+    expect standing.successes == successes.size and standing.failures == failures.size
+    expect standing.faded.successes.is_near(successes.sum(), 1e-12)
+    expect standing.faded.failures.is_near(failures.sum(), 1e-12)
+  }
+}
+
+// A step's number picks an option or a ticket, counting back from the newest. Its jump is how far
+// the caller's clock is from the latest time so far.
+type Step = add | retire(u8) | choose(Jump) | report(u8, Outcome, Jump) | advance(Jump)
+
+fn compare(rules: Rules, steps: [Step]) {
+  var real = Bandit<Int>.new(Policy {
+    expire_after: rules.expire_after * 1m,
+    unanswered: rules.unanswered,
+    late_reports: rules.late_reports,
+    close_after: rules.close_after * 1m,
+    half_life: rules.half_life.map(minutes => minutes * 1m),
+  })
+
+  real.advance(start)
+  var model = Model { rules }, rng = random.new(1), ids = [real.add(0)].list(), active = copy ids
+  for step in steps {
+    match step {
+      :add => {
+        id = real.add(ids.size)
+        ids.push(id)
+        active.push(id)
+      }
+      :retire(pick) => {
+        number = picked(ids.size, pick)
+        expect real.retire(ids[number]) == if active.has(ids[number]) { some(number) } else { none }
+        active.retain(id => id != ids[number])
+      }
+      :choose(jump) => {
+        now = model.read_clock(jump)
+        choice = (some(real.choose(edit rng, now))) catch _ { none }
+        expect (choice is none) == active.is_empty()
+        if choice is some(made) {
+          expect active.has(made.id) and ids[made.option] == made.id
+          model.attempts.push(Attempt { ticket: made.ticket, id: made.id, minute: model.minute })
+        }
+      }
+      :report(pick, outcome, jump) => if not model.attempts.is_empty() {
+        now = model.read_clock(jump)
+        number = picked(model.attempts.size, pick)
+        ticket = model.attempts[number].ticket
+        answer = (Answer.done(real.report(ticket, outcome, now))) catch why { :refused(why) }
+        expect answer == ((Answer.done(model.report(number, outcome))) catch why { :refused(why) })
+      }
+      :advance(jump) => real.advance(model.read_clock(jump))
+    }
+
+    expect real.ids() == active
+    model.expect_same(real, ids)
+  }
+}
+
+type Answer = done(Effect) | refused(Refusal)
+
+fn picked(size: Int, pick: u8) -> Int { size - 1 - Int(pick) % size }
+
+fn Model.read_clock(edit self, jump: Jump) -> Moment {
+  now = start + (@minute + jump) * 1m
+  if jump > 0 { @minute += jump }
+  now
+}
+
+test "it agrees with the model" (rules: Rules, steps: List<Step>) { compare(rules, steps) }
+
+// Generated lists are short, so they seldom have many tickets open at once.
+test "it agrees with the model over a long and busy run, under each kind of policy" {
+  rules = Rules {
+    expire_after: 2,
+    unanswered: each(Unanswered.ignored, :counted_as(:success), :counted_as(:failure)),
+    late_reports: each(LateReports.all),
+    close_after: each(2, 5),
+    half_life: 3,
+  }
+
+  var rng = random.new(3)
+  steps = List.filled_by(300, _ => {
+    jump = if rng.chance(0.2) { rng.between(-1, 2) } else { 0 }
+    outcome: Outcome = if rng.chance(0.5) { :success } else { :failure }
+    match rng.below(30) {
+      0 | 1 => Step.add
+      2 => Step.retire(u8(rng.below(4)))
+      3..=15 => Step.choose(jump)
+      else => Step.report(u8(rng.below(25)), outcome, jump)
+    }
+  })
+
+  compare(rules, steps)
+}
