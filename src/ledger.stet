@@ -28,7 +28,7 @@ Refusal is Shown {
 
 pub data Counts { issued: Size = 0, pending: Size = 0, settled: Size = 0, expired: Size = 0 }
 
-type Entry { option: Size, stamp: u32, issued_at: Moment, status: Status }
+pub data Entry { option: Size, stamp: u32, issued_at: Moment, status: Status }
 
 pub type Ledger {
   pub readonly policy: Policy,
@@ -37,7 +37,29 @@ pub type Ledger {
   pub readonly records: List<Record> = [],
   open: Deque<Entry> = Deque(),  // The tickets that haven't been closed, oldest first.
   overdue: Size = 0,  // How many of those are past their time to expire. None of them is pending.
+
+  // Every ticket that was ever issued, by its number. Only proofs see this, so it takes no memory.
+  pub readonly history: ProofOnly<List<Entry>> = proof_only([]),
 }
+  // No ticket goes missing, and each is counted under the status that it has.
+  claim @counts.issued == @counts.pending + @counts.settled + @counts.expired
+  claim @counts.issued == @history.size
+  claim @counts.pending == @history.count(entry => entry.status is :pending)
+  claim @counts.settled == @history.count(entry => entry.status is :settled(_))
+  claim @counts.expired == @history.count(entry => entry.status is :expired)
+
+  // An option's record has one outcome for each of its tickets that counts, and no others.
+  claim every entry in @history { entry.option < @records.size }
+  claim every option, record in @records {
+    record.successes.count == @history.count(entry => gives(entry, option, :success, @policy))
+      and record.failures.count == @history.count(entry => gives(entry, option, :failure, @policy))
+  }
+
+  // The open tickets are the newest ones.
+  claim @open.size <= @history.size
+    and every i in 0..@open.size { @open[i] == @history[@history.size - @open.size + i] }
+
+  claim @overdue <= @open.size and every i in 0..@overdue { @open[i].status is not :pending }
 
 pub fn Ledger.new(policy: Policy) -> Ledger { Ledger { policy } }
 
@@ -48,10 +70,12 @@ pub fn Ledger.add_option(edit self) -> Size {
 }
 
 pub fn Ledger.issue(edit self, option: Size, stamp: u32) -> Ticket {
-  require option < @records.size
+  proved require option < @records.size
 
   ticket = Ticket { number: @counts.issued, stamp }
-  @open.push_back(Entry { option, stamp, issued_at: @now, status: :pending })
+  entry = Entry { option, stamp, issued_at: @now, status: :pending }
+  @open.push_back(entry)
+  @history = proof_only(@history + [entry])
   @counts.issued += 1
   @counts.pending += 1
   ticket
@@ -98,6 +122,8 @@ fn Ledger.position(self, ticket: Ticket) -> Size? {
 
 // Every change to a ticket comes through here, which keeps the counts and the records in step.
 fn Ledger.set_status(edit self, position: Size, status: Status) {
+  proved require position < @open.size and status is not :pending
+
   edit entry = @open[position]
   before = counted_as(entry.status, @policy)
   after = counted_as(status, @policy)
@@ -105,6 +131,8 @@ fn Ledger.set_status(edit self, position: Size, status: Status) {
   @counts.of(entry.status) -= 1
   @counts.of(status) += 1
   entry.status = status
+  @history =
+    proof_only(@history.with_item_at(@history.size - @open.size + position, @open[position]))
 }
 
 fn Counts.of(self, status: Status) -> edit Size {
@@ -122,4 +150,13 @@ fn counted_as(status: Status, policy: Policy) -> Outcome? {
     :settled(outcome) => outcome
     :expired => if policy.unanswered is :counted_as(outcome) { outcome } else { none }
   }
+}
+
+// The claims are written in terms of these definitions, which are never compiled.
+
+// Whether a ticket gives an option this outcome. A pending one gives none, and none gives two.
+spec fn gives(entry: Entry, option: Int, outcome: Outcome, policy: Policy) -> Bool {
+  entry.option == option
+    and (entry.status == :settled(outcome)
+      or (entry.status == :expired and policy.unanswered == :counted_as(outcome)))
 }
