@@ -50,6 +50,7 @@ NoOptions is Shown {
 type Candidate<T: Owned> { option: T, prior: Evidence }
 
 pub type Bandit<T: Owned> { active: Map<OptionId, Candidate<T>>, ledger: Ledger }
+  claim every id, _ in @active { id.number < @ledger.records.size }
 
 pub fn Bandit.new(policy: Policy) -> Bandit<T> { Bandit { active: Map(), ledger: Ledger(policy) } }
 

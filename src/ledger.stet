@@ -59,7 +59,19 @@ pub type Ledger {
   claim @open.size <= @history.size
     and every i in 0..@open.size { @open[i] == @history[@history.size - @open.size + i] }
 
-  claim @overdue <= @open.size and every i in 0..@overdue { @open[i].status is not :pending }
+  // Tickets are in the order of their deadlines, and none expires or closes early.
+  claim every i, entry in @history {
+    entry.issued_at <= @now and every j in 0..i { @history[j].issued_at <= entry.issued_at }
+  }
+
+  claim every number, entry in @history {
+    (if entry.status is :expired { @now - entry.issued_at >= @policy.expire_after })
+      and (if number < @history.size - @open.size { @now - entry.issued_at >= @policy.close_after })
+  }
+
+  claim @overdue <= @open.size and every number in 0..@history.size - @open.size + @overdue {
+    @history[number].status is not :pending
+  }
 
 pub fn Ledger.new(policy: Policy) -> Ledger { Ledger { policy } }
 
@@ -71,6 +83,9 @@ pub fn Ledger.add_option(edit self) -> Size {
 
 pub fn Ledger.issue(edit self, option: Size, stamp: u32) -> Ticket {
   proved require option < @records.size
+  claim result == Ticket { number: old @counts.issued, stamp }
+  claim @history == old @history + [Entry { option, stamp, issued_at: @now, status: :pending }]
+  claim identical(@records, old @records) and @now == old @now and @policy == old @policy
 
   ticket = Ticket { number: @counts.issued, stamp }
   entry = Entry { option, stamp, issued_at: @now, status: :pending }
@@ -99,8 +114,21 @@ pub fn Ledger.report(edit self, ticket: Ticket, outcome: Outcome) -> Effect fail
 // Moves the time on, and expires and closes the tickets that are due. An earlier time changes
 // nothing, which keeps the tickets in the order of their deadlines.
 pub fn Ledger.advance(edit self, now: Moment) {
+  claim @now == max(old @now, now) and @policy == old @policy
+  claim @history.size == old @history.size and @records.size == old @records.size
+  claim every number, entry in old @history { @history[number] == aged(entry, @now, @policy) }
+  claim every number, entry in @history {
+    (number < @closed_count()) == (@now - entry.issued_at >= @policy.close_after)
+  }
+
   @now = max(@now, now)
   while @overdue < @open.size and @now - @open[@overdue].issued_at >= @policy.expire_after {
+    invariant @now == max(old @now, now) and @policy == old @policy
+    invariant @history.size == old @history.size and @records.size == old @records.size
+    invariant every number, entry in old @history {
+      @history[number] == entry or @history[number] == aged(entry, @now, @policy)
+    }
+
     if @open[@overdue].status is :pending { @set_status(@overdue, :expired) }
     @overdue += 1
   }
@@ -123,6 +151,7 @@ fn Ledger.position(self, ticket: Ticket) -> Size? {
 // Every change to a ticket comes through here, which keeps the counts and the records in step.
 fn Ledger.set_status(edit self, position: Size, status: Status) {
   proved require position < @open.size and status is not :pending
+  proved require if status is :expired { @now - @open[position].issued_at >= @policy.expire_after }
 
   edit entry = @open[position]
   before = counted_as(entry.status, @policy)
@@ -159,4 +188,10 @@ spec fn gives(entry: Entry, option: Int, outcome: Outcome, policy: Policy) -> Bo
   entry.option == option
     and (entry.status == :settled(outcome)
       or (entry.status == :expired and policy.unanswered == :counted_as(outcome)))
+}
+
+// What a ticket has become by a later time, if nothing is reported for it.
+pub spec fn aged(entry: Entry, now: Moment, policy: Policy) -> Entry {
+  is_due = entry.status is :pending and now - entry.issued_at >= policy.expire_after
+  if is_due { Entry { ..entry, status: :expired } } else { entry }
 }
