@@ -51,8 +51,8 @@ pub type Ledger {
   // An option's record has one outcome for each of its tickets that counts, and no others.
   claim every entry in @history { entry.option < @records.size }
   claim every option, record in @records {
-    record.successes.count == @history.count(entry => gives(entry, option, :success, @policy))
-      and record.failures.count == @history.count(entry => gives(entry, option, :failure, @policy))
+    record.successes.count == @tickets_giving(option, :success)
+      and record.failures.count == @tickets_giving(option, :failure)
   }
 
   // The open tickets are the newest ones.
@@ -182,6 +182,10 @@ fn counted_as(status: Status, policy: Policy) -> Outcome? {
 }
 
 // The claims are written in terms of these definitions, which are never compiled.
+
+pub spec fn Ledger.tickets_giving(self, option: Int, outcome: Outcome) -> Int {
+  @history.count(entry => gives(entry, option, outcome, @policy))
+}
 
 // Whether a ticket gives an option this outcome. A pending one gives none, and none gives two.
 spec fn gives(entry: Entry, option: Int, outcome: Outcome, policy: Policy) -> Bool {
