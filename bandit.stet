@@ -184,7 +184,7 @@ pub fn Bandit.standing(self, id: OptionId) -> Standing {
     <= @ledger.history.count(entry => entry.option == id.number and entry.status is not :pending)
   claim if result.failures == 0 { result.faded.failures == 0.0 }
 
-  outcomes = @ledger.records[id.number]
+  outcomes = @record_of(id)
   Standing {
     successes: outcomes.successes.count,
     failures: outcomes.failures.count,
@@ -192,8 +192,12 @@ pub fn Bandit.standing(self, id: OptionId) -> Standing {
   }
 }
 
+fn Bandit.record_of(self, id: OptionId) -> read record.Record {
+  @ledger.records.get(id.number) else panic("the option's id is from another bandit")
+}
+
 fn Bandit.faded(self, id: OptionId) -> Evidence {
-  outcomes = @ledger.records[id.number]
+  outcomes = @record_of(id)
   Evidence {
     successes: outcomes.successes.weight_at(@ledger.now, @ledger.policy.half_life),
     failures: outcomes.failures.weight_at(@ledger.now, @ledger.policy.half_life),
