@@ -1,0 +1,68 @@
+// Runs the package at sizes that the other tests don't reach, and prints how long each part takes.
+
+import bandit { Bandit, Counts, Policy }
+import random
+
+const start = Moment.epoch()
+
+const policy = Policy {
+  expire_after: 1h,
+  unanswered: :counted_as(:failure),
+  late_reports: :accepted,
+  close_after: 2h,
+  half_life: 24h,
+}
+
+data WrongAnswer { about: Text }
+
+fn main() {
+  many_tickets(2_000_000)
+  many_options(100_000)
+}
+
+fn many_tickets(count: Size) {
+  var options = Bandit<Int>.new(policy), rng = random.new(1)
+  ids = List.filled_by(10, n => options.add(n))
+  var tickets = timed("{count} choices among 10 options", () => {
+    List.filled_by(count, n => options.choose(edit rng, start + n * 1us).ticket)
+  })
+
+  rng.shuffle(edit tickets)
+  answered = tickets[..count / 2]
+  timed("{answered.size} reports and as many corrections, in any order", () => {
+    for ticket in answered { options.report(ticket, :success, start + 10m) }
+    for ticket in answered { options.report(ticket, :failure, start + 20m) }
+  })
+
+  timed("expiring and closing all the tickets at once", () => options.advance(start + 24h))
+  expected = Counts { issued: count, settled: answered.size, expired: count - answered.size }
+  if options.counts() != expected { fail WrongAnswer { about: "the counts" } }
+
+  // Every ticket ended as a failure, and is within seconds of one half-life old.
+  successes = ids.sum(id => options.standing(id).faded.successes)
+  failures = ids.sum(id => options.standing(id).faded.failures)
+  if successes != 0.0 or not (failures / F64(count)).is_near(0.5, 1e-4) {
+    fail WrongAnswer { about: "the faded evidence" }
+  }
+}
+
+fn many_options(count: Size) {
+  var options = Bandit<Int>.new(policy), rng = random.new(1)
+  ids = List.filled_by(count, n => options.add(n))
+  timed("100 choices among {count} options", () => {
+    for _ in 0..100 { _ = options.choose(edit rng, start) }
+  })
+
+  timed("retiring all but one", () => {
+    for id in ids[1..] { _ = options.retire(id) }
+  })
+
+  if options.choose(edit rng, start).id != ids[0] { fail WrongAnswer { about: "the last option" } }
+}
+
+fn timed<R, E>(what: Str, work: fn() -> R fails E) -> R fails E {
+  began = Clock.monotonic()
+  answer = work()
+  Console.print("{what}: {(Clock.monotonic() - began).ms()} ms")
+  answer
+}
