@@ -1,3 +1,82 @@
 # bandit
+A Stet package that shifts choices toward the most successful option by Thompson sampling, while outcomes arrive late, get corrected or never come at all. You supply options of any type, the time and a random generator. Each choice comes with a ticket for reporting its outcome.
 
-A Stet package that shifts choices toward the most successful option by Thompson sampling, while outcomes arrive late, get corrected or never come at all.
+Add it to a project with `stet add PATH_TO_THIS_FOLDER local/bandit`.
+
+```stet
+import local/bandit { Bandit, Policy }
+import random
+
+fn main() {
+  var rng = random.new(Random.bytes(8).load_le64(0))
+  var mirrors = Bandit<Text>.new(Policy {
+    expire_after: 10m,
+    unanswered: :ignored,
+    late_reports: :accepted,
+    close_after: 1h,
+    half_life: 24h,
+  })
+
+  _ = mirrors.add("north")
+  _ = mirrors.add("south")
+
+  choice = mirrors.choose(edit rng, Clock.now())
+  Console.print("trying {choice.option}, with ticket {choice.ticket}")
+
+  // Later, when the outcome is known. Reporting again corrects it.
+  _ = mirrors.report(choice.ticket, :success, Clock.now()) catch refusal {
+    Log.line("dropped a report: {refusal}")
+  }
+}
+```
+
+demo/main.stet is a longer program, in which a newsletter follows its best subject line as tastes change. Run it with `stet run demo/main.stet`.
+
+## The policy
+Every field has to be declared. Times run from a ticket's issue, and `0s < expire_after <= close_after`.
+
+| Field | What it says |
+|-|-|
+| `expire_after` | When a pending ticket expires. |
+| `unanswered` | What an expired ticket counts as: `:ignored`, `:counted_as(:failure)` or `:counted_as(:success)`. |
+| `late_reports` | Whether a report for an expired ticket is `:accepted`, which settles it, or `:refused`. |
+| `close_after` | When a ticket is closed. Its memory is freed, it takes no more reports, and what it counted as stands. |
+| `half_life` | How long it takes an outcome's weight to halve, or `none` if evidence never fades. Make it well over the usual delay, or outcomes will have faded when they arrive. |
+
+If you only hear of successes, as with clicks, count unanswered tickets as failures, or every option will seem to succeed every time. Failures then take `expire_after` to show, which flatters what was chosen lately, so keep it short and accept late reports.
+
+## The calls
+| Call | What it does |
+|-|-|
+| `add(option, prior)` | Adds an option, and returns its id. |
+| `retire(id)` | Takes an option out and returns it. Its tickets can still be reported. |
+| `choose(edit rng, now)` | Draws a rate for each option from Beta(1 + successes, 1 + failures), by their faded weights. It returns the `option` that drew the highest, its `id` and a `ticket`, or fails with `NoOptions`. |
+| `choose_id(edit rng, now)` | The same, but returns `(id, ticket)` and doesn't copy the option. |
+| `report(ticket, outcome, now)` | Records `:success` or `:failure`, in place of any earlier report. It returns `:recorded`, `:recorded_late`, `:corrected` or `:repeated`, or fails with `:unknown`, `:expired` or `:closed`. |
+| `advance(now)` | Expires and closes the tickets that are due, as `choose` and `report` also do. |
+| `get(id)`, `ids()` | Return an option, and the ids of those that haven't retired. |
+| `status(ticket)` | Returns `:pending`, `:settled(outcome)` or `:expired`, or none if the ticket is closed or unknown. |
+| `counts()` | Returns how many tickets were `issued`, and are `pending`, `settled` and `expired`. |
+| `standing(id)` | Returns an option's `successes` and `failures`, and their `faded` weights. |
+
+The last three answer as of the latest time that the bandit was given.
+
+- **The prior** is optional. Without one, a new option might have any rate, so where rates are low it gets most of the choices until its first outcomes arrive. `Evidence { successes: 1.0, failures: 50.0 }` says to expect about 4%. A prior doesn't fade.
+- **A ticket** can leave the process as text: print it, and read it back with `Ticket.read(text)`. It also fits in your own JSON or Bytes types. Its random stamp catches a ticket from another bandit or an earlier run, if their generators differed. It isn't a secret, so check who is reporting.
+- **An id** is only for the bandit that gave it. In another, it names a different option or none, and `standing` may panic.
+- **A bandit** lives in memory, and can't be saved. It takes about 32 bytes for each open ticket, and keeps a small record for each option that it ever had. A choice takes about 30 ns for each option, and a report takes constant time, apart from the tickets that come due.
+
+## What's proved
+These hold after any series of calls. The proofs are checked for options of type Int.
+- A retired option is never chosen, and never comes back under its id. `choose` fails only if there are no options.
+- Issued tickets equal the pending, settled and expired ones combined, and each of those is the true number of such tickets.
+- An option's counts of successes and failures are exactly what its tickets give: nothing for a pending one, the latest report for a settled one, and what the policy says for an expired one. So no ticket counts twice, and a correction replaces the earlier report. If no ticket counts as an option's failure, its faded failures are 0 too.
+- A ticket changes only by its own report, or by expiring, which happens in the first call whose time reaches its deadline.
+- A report is taken exactly when its ticket was issued and isn't closed, unless it's late and the policy refuses that.
+
+## What's only tested
+- The faded weights, which the draws use. They're compared with a model that keeps every ticket, as are `report`'s result and its reason for a refusal.
+- That the draws follow the beta distribution, and that each option is chosen as often as it's likely to be the best.
+- A ticket's text, and two million open tickets (test/scale.stet).
+
+The ranges of a policy's times and of a prior's weights are checked at run time, and a value outside them panics.
