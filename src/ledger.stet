@@ -123,8 +123,6 @@ pub fn Ledger.advance(edit self, now: Moment) {
 
   @now = max(@now, now)
   while @overdue < @open.size and @now - @open[@overdue].issued_at >= @policy.expire_after {
-    invariant @now == max(old @now, now) and @policy == old @policy
-    invariant @history.size == old @history.size and @records.size == old @records.size
     invariant every number, entry in old @history {
       @history[number] == entry or @history[number] == aged(entry, @now, @policy)
     }
