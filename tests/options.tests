@@ -1,4 +1,4 @@
-import bandit { Bandit, Counts, NoOptions }
+import bandit { Bandit, Counts, NoOptions, OptionId }
 import random
 import ./helpers { hourly, start }
 
@@ -53,4 +53,10 @@ test "another bandit's ticket is refused, though it has the same number" {
   size = sizes.choose(edit rng, start)
   expect color.ticket.number == size.ticket.number
   expect colors.report(size.ticket, :success, start) fails :unknown
+}
+
+test "an application can key its own data by id" {
+  var colors = Bandit<Text>.new(hourly), rng = random.new(1), prices = Map<OptionId, Int>()
+  prices[colors.add("red")] = 5
+  expect prices.get(colors.choose(edit rng, start).id) == 5
 }
