@@ -42,17 +42,30 @@ test "the first and last possible times work with the shortest half-life" {
   expect tally.weight_at(last, 1us) == 1.0
 }
 
-test "the weight is that of the outcomes that remain" (minutes: List<u8>) {
+// Adds an outcome at each minute, and then removes them one by one.
+fn expect_weights_of_the_rest(minutes: [u8]) {
   times = minutes.map(minute => start + Int(minute) * 1m)
+  weights = minutes.map(minute => 0.5.pow(F64(255 - minute) / 20.0))
   now = start + 255m
+
+  // Each step of a sum may round in the total's last place, and each power in a few more.
+  tolerance = F64(2 * minutes.size + 32) * F64.epsilon() * weights.sum()
   var tally = Tally()
   for time in times { tally.add(time, 20m) }
   for index, time in times {
     tally.remove(time, 20m)
-    expected = minutes[index + 1..].sum(minute => 0.5.pow(F64(255 - minute) / 20.0))
-    expect tally.weight_at(now, 20m).is_near(expected, 1e-11)
+    expect tally.weight_at(now, 20m).is_near(weights[index + 1..].sum(), tolerance)
     expect tally.weight_at(now, 20m) >= 0.0
   }
 
   expect tally.count == 0 and tally.weight_at(now, 20m) == 0.0
+}
+
+test "the weight is that of the outcomes that remain" (minutes: List<u8>) {
+  expect_weights_of_the_rest(minutes)
+}
+
+test "thousands of outcomes leave no more than rounding error" {
+  pattern: [u8; 6] = [226, 128, 168, 204, 129, 0]
+  expect_weights_of_the_rest(List.filled_by(3080, n => pattern[n % 6]))
 }
