@@ -99,6 +99,14 @@ pub fn Ledger.issue(edit self, option: Size, stamp: u32) -> Ticket {
 pub fn Ledger.status(self, ticket: Ticket) -> Status? { @open[try @position(ticket)].status }
 
 pub fn Ledger.report(edit self, ticket: Ticket, outcome: Outcome) -> Effect fails Refusal {
+  claim if fails { identical(self, old self) }
+  claim if succeeds {
+    @history == (old @history).with_item_at(ticket.number, Entry {
+      ..old @history[ticket.number],
+      status: :settled(outcome),
+    })
+  }
+
   if ticket.number < @closed_count() { fail :closed }
   position = @position(ticket) else fail :unknown
   effect: Effect = match @open[position].status {
