@@ -112,6 +112,19 @@ pub fn Bandit.choose<T: Owned + Copy>(edit self, edit rng: Rng, now: Moment) -> 
     not @has_retired(result.id) and @has_just_issued(result.id, result.ticket)
   }
 
+  // It chooses just as `choose_id` does.
+  claim Bandit<T>.choose_id.calls.size == 1
+  claim before Bandit<T>.choose_id(seen, given, time) {
+    identical(seen, old self) and identical(given, old rng) and time == now
+  }
+
+  claim every Bandit<T>.choose_id(left, used, _) returned made {
+    succeeds
+      and made == (result.id, result.ticket)
+      and identical(left, self)
+      and identical(used, rng)
+  }
+
   (id, ticket) = @choose_id(edit rng, now)
   Choice { option: @active[id].option, id, ticket }
 }
@@ -126,10 +139,23 @@ pub fn Bandit.choose_id(edit self, edit rng: Rng, now: Moment) -> (OptionId, Tic
     not @has_retired(result.0) and @has_just_issued(result.0, result.1)
   }
 
+  // The choice is the winner of one draw, made with the caller's generator. That draw saw the
+  // standings that this call leaves, so it missed no fading and no expiry.
+  claim Bandit<T>.draw_best.calls.size == 1
+  claim before Bandit<T>.draw_best(_, given) { identical(given, old rng) }
+  claim if succeeds {
+    last Bandit<T>.draw_best(seen, _) returned some(winner)
+      and winner == result.0
+      and @has_evidence_of(seen)
+  }
+
+  // The stamp is 32 bits from the generator.
+  claim if succeeds {
+    last Rng.next returned bits and result.1.stamp == u32.wrap(bits)
+  }
+
   @advance(now)
-  rates = @active.map((id, candidate) => draw_rate(edit rng, candidate.prior, @faded(id)))
-  best = rates.find_max_by(rate => rate) else fail NoOptions {}
-  id = @active.key_at(best)
+  id = @draw_best(edit rng) else fail NoOptions {}
   (id, @ledger.issue(id.number, u32.wrap(rng.next())))
 }
 
@@ -204,6 +230,34 @@ fn Bandit.faded(self, id: OptionId) -> Evidence {
   }
 }
 
+// Returns the option that draws the highest rate, or none if there are no options.
+fn Bandit.draw_best(self, edit rng: Rng) -> OptionId? {
+  claim (result is none) == @active.is_empty()
+
+  // Each option has one turn, and draws from its prior and its faded record.
+  claim sampling.beta.calls.size == @active.size
+  claim before sampling.beta(_, a, b) {
+    turn = sampling.beta.calls.size
+    id = @active.entry_list()[turn].key
+    prior = @active[id].prior
+    faded = @standing(id).faded
+    a == 1.0 + prior.successes + faded.successes and b == 1.0 + prior.failures + faded.failures
+  }
+
+  // No option drew a higher rate than the winner.
+  claim if result is some(winner) {
+    any turn, entry in @active.entry_list() { entry.key == winner and drew_highest(turn) }
+  }
+
+  rates = @active.map((id, candidate) => draw_rate(edit rng, candidate.prior, @faded(id)))
+  prove rates.size == sampling.beta.calls.size
+    and every turn, rate in rates { identical(sampling.beta.calls[turn].result, some(rate)) }
+  best = try rates.find_max_by(rate => rate)
+  prove every rate in rates { not (rate > rates[best]) }
+  prove drew_highest(best)
+  @active.key_at(best)
+}
+
 // Draws a success rate, each as likely as the evidence makes it.
 fn draw_rate(edit rng: Rng, prior: Evidence, seen: Evidence) -> F64 {
   sampling.beta(
@@ -228,6 +282,22 @@ spec fn Bandit.has_aged(self, before: Bandit<T>, now: Moment, except: Size?) -> 
     and every number, entry in before.ledger.history {
       except == number or @ledger.history[number] == aged(entry, @ledger.now, @ledger.policy)
     }
+}
+
+// Whether the two bandits have the same options, priors and standings.
+spec fn Bandit.has_evidence_of(self, other: Bandit<T>) -> Bool {
+  identical(@active, other.active)
+    and identical(@ledger.records, other.ledger.records)
+    and @ledger.now == other.ledger.now
+    and @ledger.policy == other.ledger.policy
+}
+
+// Whether no other draw gave a higher rate than this one.
+spec fn drew_highest(turn: Int) -> Bool {
+  draws = sampling.beta.calls
+  draws.get(turn) is some(winner)
+    and winner.result is some(highest)
+    and every draw in draws { draw.result is some(rate) and not (rate > highest) }
 }
 
 // Whether this is the newest ticket, and is pending for this option.
