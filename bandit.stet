@@ -52,6 +52,9 @@ type Candidate<T: Owned> { option: T, prior: Evidence }
 pub type Bandit<T: Owned> { active: Map<OptionId, Candidate<T>>, ledger: Ledger }
   claim every id, _ in @active { id.number < @ledger.records.size }
 
+  // Between calls, no ticket is still waiting to expire or to be closed.
+  claim @ledger.is_up_to_date()
+
   // Nothing brings a retired option back, or changes the policy.
   claim every pub method {
     @ledger.policy == old @ledger.policy and every id: OptionId {
@@ -170,6 +173,18 @@ pub fn Bandit.report(edit self, ticket: Ticket, outcome: Outcome, now: Moment) -
       == Entry { ..old @ledger.history[ticket.number], status: :settled(outcome) }
   }
 
+  // The answer says truly what the report did, or why it was refused.
+  claim if succeeds {
+    match aged(old @ledger.history[ticket.number], @ledger.now, @ledger.policy).status {
+      :pending => result == :recorded
+      :expired => result == :recorded_late
+      :settled(earlier) => result == if earlier == outcome { :repeated } else { :corrected }
+    }
+  }
+
+  claim (fails :closed) == @is_closed(ticket.number)
+  claim (fails :unknown) == (not @is_closed(ticket.number) and not @is_open(ticket))
+
   @advance(now)
   @ledger.report(ticket, outcome)
 }
@@ -186,6 +201,12 @@ pub fn Bandit.advance(edit self, now: Moment) {
 pub fn Bandit.status(self, ticket: Ticket) -> Status? {
   claim if result is some(found) { found == @ledger.history[ticket.number].status }
   claim if @takes_report(ticket, @ledger.now) { result is not none }
+  claim (result is not none) == @is_open(ticket)
+
+  // A ticket never looks pending after its deadline, or expired before it.
+  claim if result is some(found) and found is not :settled(_) {
+    (found is :pending) == (@ledger.age_of(ticket.number) < @ledger.policy.expire_after)
+  }
 
   @ledger.status(ticket)
 }
@@ -305,6 +326,17 @@ spec fn Bandit.has_just_issued(self, id: OptionId, ticket: Ticket) -> Bool {
   ticket.number == @ledger.history.size - 1
     and @ledger.history[ticket.number]
       == Entry { option: id.number, stamp: ticket.stamp, issued_at: @ledger.now, status: :pending }
+}
+
+// Whether a ticket with this number was issued, and is now too old to be open.
+spec fn Bandit.is_closed(self, number: Size) -> Bool {
+  number < @ledger.history.size and @ledger.age_of(number) >= @ledger.policy.close_after
+}
+
+// Whether this very ticket was issued, and isn't closed.
+spec fn Bandit.is_open(self, ticket: Ticket) -> Bool {
+  entry = @ledger.history.get(ticket.number) else return false
+  entry.stamp == ticket.stamp and not @is_closed(ticket.number)
 }
 
 // A report is taken if its ticket was issued and isn't closed, unless it's late and those are

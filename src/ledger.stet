@@ -189,6 +189,17 @@ fn counted_as(status: Status, policy: Policy) -> Outcome? {
 
 // The claims are written in terms of these definitions, which are never compiled.
 
+pub spec fn Ledger.age_of(self, number: Int) -> Duration { @now - @history[number].issued_at }
+
+// Whether every ticket that's due has expired, and every one that's due has been closed. This is
+// false partway through `advance`, so it can't be one of the ledger's own claims.
+pub spec fn Ledger.is_up_to_date(self) -> Bool {
+  every number, entry in @history {
+    (if entry.status is :pending { @age_of(number) < @policy.expire_after })
+      and (if number >= @history.size - @open.size { @age_of(number) < @policy.close_after })
+  }
+}
+
 pub spec fn Ledger.tickets_giving(self, option: Int, outcome: Outcome) -> Int {
   @history.count(entry => gives(entry, option, outcome, @policy))
 }
