@@ -65,6 +65,9 @@ pub type Bandit<T: Owned> { active: Map<OptionId, Candidate<T>>, ledger: Ledger 
 pub fn Bandit.new(policy: Policy) -> Bandit<T> {
   claim result.ledger.policy == policy and result.active.is_empty() and result.counts().issued == 0
 
+  // It has no time of its own, so the first call's is the one that counts.
+  claim every time: Moment { result.ledger.now <= time }
+
   Bandit { active: Map(), ledger: Ledger(policy) }
 }
 
@@ -77,6 +80,15 @@ pub fn Bandit.add(edit self, take option: T, prior: Evidence = Evidence {}) -> O
   }
 
   claim @ledger.history == old @ledger.history and @ledger.now == old @ledger.now
+
+  // It starts with the prior that was given and an empty record, and the others keep theirs.
+  claim identical(@prior_of(result), some(prior))
+  claim every other: OptionId {
+    other == result or identical(@prior_of(other), (old self).prior_of(other))
+  }
+
+  claim result.number == old @ledger.records.size
+  claim identical(@ledger.records, old @ledger.records + [record.Record {}])
 
   id = OptionId { number: @ledger.add_option() }
   @active[id] = Candidate { option, prior }
@@ -92,6 +104,10 @@ pub fn Bandit.retire(edit self, id: OptionId) -> T? {
   }
 
   claim every other: OptionId { other == id or identical(@get(other), (old self).get(other)) }
+  claim every other: OptionId {
+    other == id or identical(@prior_of(other), (old self).prior_of(other))
+  }
+
   claim identical(@ledger, old @ledger)
 
   candidate = try @active.swap_remove(id)
@@ -102,7 +118,12 @@ pub fn Bandit.retire(edit self, id: OptionId) -> T? {
 pub fn Bandit.get(self, id: OptionId) -> read T? { (try @active.get(id)).option }
 
 // Returns the ids of the options that haven't retired, oldest first.
-pub fn Bandit.ids(self) -> List<OptionId> { @active.keys().sorted_by(id => id.number) }
+pub fn Bandit.ids(self) -> List<OptionId> {
+  claim every id: OptionId { result.has(id) == (@get(id) is not none) }
+  claim every i in 1..result.size { result[i - 1].number < result[i].number }
+
+  @active.keys().sorted_by(id => id.number)
+}
 
 // Draws a plausible success rate for each option, and returns a copy of the one that drew the
 // highest, with a ticket for reporting how it went.
@@ -215,6 +236,7 @@ pub fn Bandit.status(self, ticket: Ticket) -> Status? {
 pub fn Bandit.counts(self) -> Counts {
   claim result.issued == @ledger.history.size
   claim result.pending == @ledger.history.count(entry => entry.status is :pending)
+  claim result.settled == @ledger.history.count(entry => entry.status is :settled(_))
   claim result.expired == @ledger.history.count(entry => entry.status is :expired)
   claim result.issued == result.pending + result.settled + result.expired
 
@@ -294,11 +316,14 @@ pub spec fn Bandit.has_retired(self, id: OptionId) -> Bool {
   id.number < @ledger.records.size and not @active.has(id)
 }
 
+spec fn Bandit.prior_of(self, id: OptionId) -> Evidence? { (try @active.get(id)).prior }
+
 // Whether the time has moved on, and the earlier tickets have changed only by expiring when due.
 // The options are as they were.
 spec fn Bandit.has_aged(self, before: Bandit<T>, now: Moment, except: Size?) -> Bool {
   @ledger.now == max(before.ledger.now, now)
     and identical(@active, before.active)
+    and @ledger.records.size == before.ledger.records.size
     and @ledger.history.size >= before.ledger.history.size
     and every number, entry in before.ledger.history {
       except == number or @ledger.history[number] == aged(entry, @ledger.now, @ledger.policy)
