@@ -252,6 +252,11 @@ pub fn Bandit.standing(self, id: OptionId) -> Standing {
   claim result.successes + result.failures
     <= @ledger.history.count(entry => entry.option == id.number and entry.status is not :pending)
   claim if result.failures == 0 { result.faded.failures == 0.0 }
+  claim if result.successes == 0 { result.faded.successes == 0.0 }
+
+  // The weights are this option's own, as of the latest time and by the policy's half-life.
+  claim result.faded.successes == @ledger.weight_of(id.number, :success)
+  claim result.faded.failures == @ledger.weight_of(id.number, :failure)
 
   outcomes = @record_of(id)
   Standing {

@@ -3,6 +3,7 @@
 
 import ./policy { Policy }
 import ./record { Outcome, Record }
+import ./tally { Term }
 import ./ticket { Ticket }
 
 const earliest_time = Moment.epoch() - Duration.from_seconds(Int.max_value())
@@ -53,6 +54,19 @@ pub type Ledger {
   claim every option, record in @records {
     record.successes.count == @tickets_giving(option, :success)
       and record.failures.count == @tickets_giving(option, :failure)
+  }
+
+  // Its weights are summed from those same tickets, each dated at its issue and fading as the
+  // policy says.
+  claim every option, record in @records {
+    every term: Term {
+      record.successes.copies_of(term) == @tickets_weighing(option, :success, term)
+        and record.failures.copies_of(term) == @tickets_weighing(option, :failure, term)
+    }
+  }
+
+  claim every record in @records {
+    record.successes.is_no_later_than(@now) and record.failures.is_no_later_than(@now)
   }
 
   // The open tickets are the newest ones.
@@ -143,6 +157,11 @@ pub fn Ledger.advance(edit self, now: Moment) {
     @open.pop_front()
     @overdue -= 1
   }
+
+  // The prover can find these for itself, but only after a long search.
+  prove @closed_count() == @history.size - @open.size
+  prove every number in 0..@history.size - @open.size { @age_of(number) >= @policy.close_after }
+  prove @open.is_empty() or @age_of(@history.size - @open.size) < @policy.close_after
 }
 
 fn Ledger.closed_count(self) -> Size { @counts.issued - @open.size }
@@ -202,6 +221,20 @@ pub spec fn Ledger.is_up_to_date(self) -> Bool {
 
 pub spec fn Ledger.tickets_giving(self, option: Int, outcome: Outcome) -> Int {
   @history.count(entry => gives(entry, option, outcome, @policy))
+}
+
+pub spec fn Ledger.tickets_weighing(self, option: Int, outcome: Outcome, term: Term) -> Int {
+  @history.count(
+    entry => gives(entry, option, outcome, @policy)
+      and term.attempted_at == entry.issued_at
+      and term.half_life == @policy.half_life
+  )
+}
+
+pub spec fn Ledger.weight_of(self, option: Int, outcome: Outcome) -> F64 {
+  record = @records[option]
+  tally = if outcome == :success { record.successes } else { record.failures }
+  tally.weight_at(@now, @policy.half_life)
 }
 
 // Whether a ticket gives an option this outcome. A pending one gives none, and none gives two.

@@ -1,6 +1,6 @@
 // What's known about one option.
 
-import ./tally { HalfLife, Tally }
+import ./tally { HalfLife, Tally, Term }
 
 pub type Outcome = success | failure
 
@@ -21,6 +21,10 @@ pub fn Record.recount(
   attempted_at: Moment,
   half_life: HalfLife?,
 ) {
+  proved require if before is some(outcome) {
+    @tally(outcome).copies_of(Term { attempted_at, half_life }) > 0
+  }
+
   if before == after { return }
   if before is some(outcome) { @tally(outcome).remove(attempted_at, half_life) }
   if after is some(outcome) { @tally(outcome).add(attempted_at, half_life) }

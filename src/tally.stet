@@ -4,7 +4,18 @@ pub type HalfLife = Duration where it > 0s
 
 // An outcome weighs 1 at the time of its attempt, and half as much after each half-life. The
 // weights are kept as one sum, as of the newest attempt, so that time can pass with no work here.
-pub type Tally { pub readonly count: Size = 0, weight: F64 = 0.0, newest: Moment = Moment.epoch() }
+pub type Tally {
+  pub readonly count: Size = 0,
+  weight: F64 = 0.0,
+  newest: Moment = Moment.epoch(),
+
+  // The outcomes that are in the sum. Only proofs see this, so it takes no memory.
+  terms: ProofOnly<List<Term>> = proof_only([]),
+}
+  claim @count == @terms.size and every term in @terms { term.attempted_at <= @newest }
+
+// All that an outcome's weight depends on.
+pub data Term { attempted_at: Moment, half_life: HalfLife? }
 
 pub fn Tally.new() -> Tally { Tally {} }
 
@@ -13,20 +24,28 @@ pub fn Tally.add(edit self, attempted_at: Moment, half_life: HalfLife?) {
   @weight = @weight_at(newest, half_life) + faded(newest - attempted_at, half_life)
   @newest = newest
   @count += 1
+  @terms = proof_only(@terms + [Term { attempted_at, half_life }])
 }
 
 // Takes back an outcome that was added with the same time.
 pub fn Tally.remove(edit self, attempted_at: Moment, half_life: HalfLife?) {
   require @count > 0
+  proved require @copies_of(Term { attempted_at, half_life }) > 0
+  claim every term: Term {
+    @copies_of(term) == (old self).copies_of(term) - Int(term == Term { attempted_at, half_life })
+  }
 
   // Rounding can leave a trace of the outcome, or take a trace too much.
   rest = @weight - faded(@newest - attempted_at, half_life)
   @weight = if @count > 1 and rest > 0.0 { rest } else { 0.0 }
   @count -= 1
+  @terms = proof_only(without_one(@terms, Term { attempted_at, half_life }))
 }
 
 // Returns what the outcomes weigh at a time that's no earlier than any of their attempts.
 pub fn Tally.weight_at(self, now: Moment, half_life: HalfLife?) -> F64 {
+  proved require @is_no_later_than(now)
+
   if @count == 0 { 0.0 } else { @weight * faded(now - @newest, half_life) }
 }
 
@@ -34,4 +53,15 @@ pub fn Tally.weight_at(self, now: Moment, half_life: HalfLife?) -> F64 {
 fn faded(age: Duration, half_life: HalfLife?) -> F64 {
   period = half_life else return 1.0
   (-F64(age.micros()) / F64(period.micros())).exp2()
+}
+
+// The claims are written in terms of these definitions, which are never compiled.
+
+pub spec fn Tally.copies_of(self, term: Term) -> Int { @terms.count(other => other == term) }
+
+pub spec fn Tally.is_no_later_than(self, now: Moment) -> Bool { @count == 0 or @newest <= now }
+
+spec fn without_one(terms: [Term], term: Term) -> [Term] {
+  at = terms.find(term) else return terms
+  terms[..at] + terms[at + 1..]
 }
