@@ -69,3 +69,25 @@ test "thousands of outcomes leave no more than rounding error" {
   pattern: [u8; 6] = [226, 128, 168, 204, 129, 0]
   expect_weights_of_the_rest(List.filled_by(3080, n => pattern[n % 6]))
 }
+
+// A busy option's sum is faded a little at a time, so an error in each step would add up.
+test "a million outcomes in steady traffic weigh what the geometric series says" {
+  (gap, half_life) = each((1us, 100ms), (1ms, 24h), (1s, 1h), (1s, 365 * 24h))
+  count = 1_000_000
+  var tally = Tally()
+  for n in 1..=count { tally.add(start + n * gap, half_life) }
+  rate = 2.0.ln() * gap.float_seconds() / half_life.float_seconds()
+  expected = (-rate * F64(count)).expm1() / (-rate).expm1()
+  tolerance = F64(2 * count) * F64.epsilon() * expected
+  expect tally.weight_at(start + count * gap, half_life).is_near(expected, tolerance)
+}
+
+test "with no half-life, the weight is exactly the count" (minutes: List<u8>) {
+  times = minutes.map(minute => start + Int(minute) * 1m)
+  var tally = Tally()
+  for time in times { tally.add(time, none) }
+  for time in times {
+    expect tally.weight_at(start + 255m, none) == F64(tally.count)
+    tally.remove(time, none)
+  }
+}

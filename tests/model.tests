@@ -6,11 +6,20 @@ import bandit { LateReports, Unanswered }
 import random
 import ./helpers { start }
 
-// Times are in whole minutes and limits are small, so that steps often land right on a deadline.
+// Times are in whole ticks and limits are small, so that steps often land right on a deadline.
 type Limit = Int where 1 <= it <= 6
 type Jump = Int where -2 <= it <= 4
 
+// How long a tick is, and when the run begins. No answer should depend on either.
+table Scale    | tick: Duration | first: Moment {
+  minutes      | 1m             | start
+  microseconds | 1us            | start + 500_000h
+  uneven       | 1_234_567us    | start - 5s
+  years        | 365 * 24h      | start - 1_000_000h
+}
+
 data Rules {
+  scale: Scale,
   expire_after: Limit,
   unanswered: Unanswered,
   late_reports: LateReports,
@@ -18,18 +27,16 @@ data Rules {
   half_life: Limit?,
 } where expire_after <= close_after
 
-data Attempt { ticket: Ticket, id: OptionId, minute: Int, last_report: Outcome? = none }
+data Attempt { ticket: Ticket, id: OptionId, time: Int, last_report: Outcome? = none }
 
-type Model { rules: Rules, minute: Int = 0, attempts: List<Attempt> = [] }
+type Model { rules: Rules, time: Int = 0, attempts: List<Attempt> = [] }
 
 fn Model.status(self, attempt: Attempt) -> Status {
   if attempt.last_report is some(outcome) { return :settled(outcome) }
-  if @minute < attempt.minute + @rules.expire_after { :pending } else { :expired }
+  if @time < attempt.time + @rules.expire_after { :pending } else { :expired }
 }
 
-fn Model.is_closed(self, attempt: Attempt) -> Bool {
-  @minute >= attempt.minute + @rules.close_after
-}
+fn Model.is_closed(self, attempt: Attempt) -> Bool { @time >= attempt.time + @rules.close_after }
 
 fn Model.report(edit self, number: Int, outcome: Outcome) -> Effect fails Refusal {
   status = @status(@attempts[number])
@@ -50,7 +57,7 @@ fn Model.weights(self, id: OptionId, outcome: Outcome) -> List<F64> {
   )
 
   counted.map(attempt => match @rules.half_life {
-    some(half_life) => 0.5.pow(F64(@minute - attempt.minute) / F64(half_life))
+    some(half_life) => 0.5.pow(F64(@time - attempt.time) / F64(half_life))
     none => 1.0
   })
 }
@@ -84,14 +91,14 @@ type Step = add | retire(u8) | choose(Jump) | report(u8, Outcome, Jump) | advanc
 
 fn compare(rules: Rules, steps: [Step]) {
   var real = Bandit<Int>.new(Policy {
-    expire_after: rules.expire_after * 1m,
+    expire_after: rules.expire_after * rules.scale.tick,
     unanswered: rules.unanswered,
     late_reports: rules.late_reports,
-    close_after: rules.close_after * 1m,
-    half_life: rules.half_life.map(minutes => minutes * 1m),
+    close_after: rules.close_after * rules.scale.tick,
+    half_life: rules.half_life.map(ticks => ticks * rules.scale.tick),
   })
 
-  real.advance(start)
+  real.advance(rules.scale.first)
   var model = Model { rules }, rng = random.new(1), ids = [real.add(0)].list(), active = copy ids
   for step in steps {
     match step {
@@ -111,7 +118,7 @@ fn compare(rules: Rules, steps: [Step]) {
         expect (choice is none) == active.is_empty()
         if choice is some(made) {
           expect active.has(made.id) and ids[made.option] == made.id
-          model.attempts.push(Attempt { ticket: made.ticket, id: made.id, minute: model.minute })
+          model.attempts.push(Attempt { ticket: made.ticket, id: made.id, time: model.time })
         }
       }
       :report(pick, outcome, jump) => if not model.attempts.is_empty() {
@@ -134,8 +141,8 @@ type Answer = done(Effect) | refused(Refusal)
 fn picked(size: Int, pick: u8) -> Int { size - 1 - Int(pick) % size }
 
 fn Model.read_clock(edit self, jump: Jump) -> Moment {
-  now = start + (@minute + jump) * 1m
-  if jump > 0 { @minute += jump }
+  now = @rules.scale.first + (@time + jump) * @rules.scale.tick
+  if jump > 0 { @time += jump }
   now
 }
 
@@ -144,6 +151,7 @@ test "it agrees with the model" (rules: Rules, steps: List<Step>) { compare(rule
 // Generated lists are short, so they seldom have many tickets open at once.
 test "it agrees with the model over a long and busy run, under each kind of policy" {
   rules = Rules {
+    scale: each(Scale.all),
     expire_after: 2,
     unanswered: each(Unanswered.ignored, :counted_as(:success), :counted_as(:failure)),
     late_reports: each(LateReports.all),
