@@ -111,6 +111,12 @@ test "an option that joins late has its prior too" {
   expect share(options, doubted, start).is_near(0.2, 0.02)
 }
 
+test "the largest prior can still be drawn from, with a record on top" {
+  prior = Evidence { successes: F64.max_value(), failures: F64.max_value() }
+  (options, tried) = tried_and_untried(some_of_each(2, 2), prior)
+  expect share(options, tried, start).is_near(0.5, 0.02)
+}
+
 test "a long record counts in full" {
   (options, tried) = tried_and_untried(some_of_each(30_000, 10_000))
   expect share(options, tried, start).is_near(0.75, 0.02)
