@@ -20,6 +20,9 @@ pub data Term { attempted_at: Moment, half_life: HalfLife? }
 pub fn Tally.new() -> Tally { Tally {} }
 
 pub fn Tally.add(edit self, attempted_at: Moment, half_life: HalfLife?) {
+  // No sum is too large to add to, which tests can't show.
+  claim if half_life is none and old @count > 0 { identical(@weight, old @weight + 1.0) }
+
   newest = if @count == 0 { attempted_at } else { max(@newest, attempted_at) }
   @weight = @weight_at(newest, half_life) + faded(newest - attempted_at, half_life)
   @newest = newest
