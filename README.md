@@ -67,16 +67,36 @@ The last three answer as of the latest time that the bandit was given.
 - **A bandit** lives in memory, and can't be saved. It takes about 32 bytes for each open ticket, and keeps a small record for each option that it ever had. A choice takes about 30 ns for each option, and a report takes constant time, apart from the tickets that come due.
 
 ## What's proved
-These hold after any series of calls. The proofs are checked for options of type Int.
+These hold after any series of calls that return. The proofs are checked for options of type Int, and some for Text too. A project that imports the package proves its claims about stored state again, in its own `stet prove`.
+
+**Options**
 - A retired option is never chosen, and never comes back under its id. `choose` fails only if there are no options.
+- A new option has an empty record and the prior that it was given, and keeps that prior until it retires. `ids` lists exactly the options that haven't retired, oldest first.
+
+**Choices**
+- A choice makes one beta draw for each option, with 1 + its prior + its faded weight, for successes and for failures. No option drew a higher rate than the one that's chosen.
+- Those weights are the ones that `standing` gives right after the call, so even the first choice after a quiet spell sees all the fading and every expiry.
+- A ticket's stamp is a full 32 bits of a generator's number.
+
+**Tickets**
 - Issued tickets equal the pending, settled and expired ones combined, and each of those is the true number of such tickets.
-- An option's counts of successes and failures are exactly what its tickets give: nothing for a pending one, the latest report for a settled one, and what the policy says for an expired one. So no ticket counts twice, and a correction replaces the earlier report. If no ticket counts as an option's failure, its faded failures are 0 too.
 - A ticket changes only by its own report, or by expiring, which happens in the first call whose time reaches its deadline.
-- A report is taken exactly when its ticket was issued and isn't closed, unless it's late and the policy refuses that.
+- `status` gives a ticket's true status, and gives none exactly when the ticket is closed or no ticket with its number and stamp was issued.
+- A report is taken exactly when its ticket was issued and isn't closed, unless it's late and the policy refuses that. Its result, or its reason for a refusal, is the true one.
 
-## What's only tested
-- The faded weights, which the draws use. They're compared with a model that keeps every ticket, as are `report`'s result and its reason for a refusal.
-- That the draws follow the beta distribution, and that each option is chosen as often as it's likely to be the best.
-- A ticket's text, and two million open tickets (test/scale.stet).
+**Evidence**
+- An option's counts of successes and failures are exactly what its tickets give: nothing for a pending one, the latest report for a settled one, and what the policy says for an expired one. So no ticket counts twice, and a correction replaces the earlier report.
+- Its faded weights are summed from those same tickets and no others, each dated at its issue, and with the policy's half-life. They're read as of the latest time. Where a count is 0, so is its weight.
 
-The ranges of a policy's times and of a prior's weights are checked at run time, and a value outside them panics.
+## Where the proofs stop
+These are only tested.
+- **The arithmetic of fading** (src/tally.stet). The proofs say which outcomes are put into a sum and taken out, but not that the number that results is right. It's compared with a model that keeps every ticket, at half-lives from a microsecond to years, and with a formula over a million outcomes.
+- **The randomness** (src/sampling.stet). The proofs say what `beta` is asked for, but nothing about its answer, or that it ends. Tests check that the draws follow the beta distribution, that each option is chosen as often as it's likely to be the best, and that stamps differ from one bandit to another.
+- A ticket's text, the failures' messages, and two million open tickets (test/scale.stet).
+
+## What's checked at run time
+It isn't proved that a call never panics. Each of these panics if it's false.
+- A policy's times and a prior's weights are in range.
+- The id that's given to `standing` has a number that this bandit has given out.
+- A faded weight is finite and not negative, whenever it's read or drawn from.
+- No index is out of range, and no count overflows.
