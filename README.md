@@ -82,7 +82,7 @@ These hold after any series of calls that return. The proofs are checked for opt
 - Issued tickets equal the pending, settled and expired ones combined, and each of those is the true number of such tickets.
 - A ticket changes only by its own report, or by expiring, which happens in the first call whose time reaches its deadline.
 - `status` gives a ticket's true status, and gives none exactly when the ticket is closed or no ticket with its number and stamp was issued.
-- A report is taken exactly when its ticket was issued and isn't closed, unless it's late and the policy refuses that. Its result, or its reason for a refusal, is the true one.
+- A report is taken exactly when its ticket was issued and isn't closed, unless it's late and the policy refuses that. Its result, or its reason for a refusal, is the true one, except that any ticket with a closed ticket's number is refused as `:closed`, whatever its stamp.
 
 **Evidence**
 - An option's counts of successes and failures are exactly what its tickets give: nothing for a pending one, the latest report for a settled one, and what the policy says for an expired one. So no ticket counts twice, and a correction replaces the earlier report.
