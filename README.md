@@ -64,7 +64,7 @@ The last three answer as of the latest time that the bandit was given.
 - **The prior** is optional. Without one, a new option might have any rate, so where rates are low it gets most of the choices until its first outcomes arrive. `Evidence { successes: 1.0, failures: 50.0 }` says to expect about 4%. A prior doesn't fade.
 - **A ticket** can leave the process as text: print it, and read it back with `Ticket.read(text)`. It also fits in your own JSON or Bytes types. Its random stamp catches a ticket from another bandit or an earlier run, if their generators differed. It isn't a secret, so check who is reporting.
 - **An id** is only for the bandit that gave it. In another, it names a different option or none, and `standing` may panic.
-- **A bandit** lives in memory, and can't be saved. It takes about 32 bytes for each open ticket, and keeps a small record for each option that it ever had. A choice takes about 30 ns for each option, and a report takes constant time, apart from the tickets that come due.
+- **A bandit** lives in memory, and can't be saved. It takes 24 to 48 bytes for each open ticket. After a busy spell, it frees the spare memory once under a quarter as many are open. It keeps a small record for each option that it ever had. A choice takes about 30 ns for each option, and a report takes constant time, apart from the tickets that come due.
 
 ## What's proved
 These hold after any series of calls that return. The proofs are checked for options of type Int, and some for Text too. A project that imports the package proves its claims about stored state again, in its own `stet prove`.

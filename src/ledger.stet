@@ -38,6 +38,7 @@ pub type Ledger {
   pub readonly records: List<Record> = [],
   open: Deque<Entry> = Deque(),  // The tickets that haven't been closed, oldest first.
   overdue: Size = 0,  // How many of those are past their time to expire. None of them is pending.
+  most_open: Size = 0,  // The most that have been open at once, since spare memory was last freed.
 
   // Every ticket that was ever issued, by its number. Only proofs see this, so it takes no memory.
   pub readonly history: ProofOnly<List<Entry>> = proof_only([]),
@@ -104,6 +105,7 @@ pub fn Ledger.issue(edit self, option: Size, stamp: u32) -> Ticket {
   ticket = Ticket { number: @counts.issued, stamp }
   entry = Entry { option, stamp, issued_at: @now, status: :pending }
   @open.push_back(entry)
+  @most_open = max(@most_open, @open.size)
   @history = proof_only(@history + [entry])
   @counts.issued += 1
   @counts.pending += 1
@@ -162,6 +164,16 @@ pub fn Ledger.advance(edit self, now: Moment) {
   prove @closed_count() == @history.size - @open.size
   prove every number in 0..@history.size - @open.size { @age_of(number) >= @policy.close_after }
   prove @open.is_empty() or @age_of(@history.size - @open.size) < @policy.close_after
+
+  @free_spare_memory()
+}
+
+// Freeing moves the open tickets, so it waits until several times as many have closed.
+fn Ledger.free_spare_memory(edit self) {
+  if @open.size < @most_open / 4 {
+    @open.shrink_to_fit()
+    @most_open = @open.size
+  }
 }
 
 fn Ledger.closed_count(self) -> Size { @counts.issued - @open.size }
