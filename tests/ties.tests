@@ -1,0 +1,19 @@
+// With enough evidence, different draws round to the same rate.
+
+import bandit { Bandit, Evidence }
+import random
+import ./helpers { hourly, start }
+
+// Checks that options with the same prior get equal shares, to within six standard errors.
+fn expect_equal_shares(count: Size, prior: Evidence) {
+  var options = Bandit<Int>.new(hourly), rng = random.new(1), times = List.filled(count, 0)
+  for n in 0..count { _ = options.add(n, prior) }
+  for _ in 0..1000 { times[options.choose(edit rng, start).option] += 1 }
+  fair = 1.0 / F64(count)
+  tolerance = 6.0 * (fair * (1.0 - fair) / 1000.0).sqrt()
+  for chosen in times { expect (F64(chosen) / 1000.0).is_near(fair, tolerance) }
+}
+
+test "two options that are both sure to succeed share the choices" {
+  expect_equal_shares(2, Evidence { successes: 1e18 })
+}
