@@ -17,3 +17,15 @@ fn expect_equal_shares(count: Size, prior: Evidence) {
 test "two options that are both sure to succeed share the choices" {
   expect_equal_shares(2, Evidence { successes: 1e18 })
 }
+
+type OptionCount = Int where 2 <= it <= 5
+type Exponent = Int where -1 <= it <= 308
+
+test "options with the same evidence get equal shares, however much of it there is" (
+  count: OptionCount,
+  successes: Exponent,
+  failures: Exponent,
+) {
+  prior = Evidence { successes: 10.0.powi(successes), failures: 10.0.powi(failures) }
+  expect_equal_shares(count, prior)
+}
