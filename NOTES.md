@@ -21,4 +21,4 @@ SPEC.md is silent on these. Each says what the package does today.
 - A deadline belongs to what follows it: at exactly `expire_after` a ticket has expired, and at exactly `close_after` it's closed.
 - A call that's refused still moves the bandit's time on, so other tickets may expire in it.
 - Adding the same value twice makes two options. A retired value that's added again is a new option, with an empty record.
-- If options draw exactly the same rate, the tie isn't broken at random. That only skews the choices if their priors are so large, from about 10^15, that different draws round to the same number.
+- Of the options that tie for the highest rate, each is equally likely to be chosen. A rate has about 16 digits, so options whose rates differ by less than that share the choices as equals.

@@ -300,7 +300,7 @@ fn Bandit.draw_best(self, edit rng: Rng) -> OptionId? {
   rates = @active.map((id, candidate) => draw_rate(edit rng, candidate.prior, @faded(id)))
   prove rates.size == sampling.beta.calls.size
     and every turn, rate in rates { identical(sampling.beta.calls[turn].result, some(rate)) }
-  best = try rates.find_max_by(rate => rate)
+  best = try sampling.pick_highest(edit rng, rates)
   prove every rate in rates { not (rate > rates[best]) }
   prove drew_highest(best)
   @active.key_at(best)

@@ -1,4 +1,4 @@
-// Draws from the distributions that Thompson sampling needs.
+// Makes the random draws that Thompson sampling needs.
 
 import random { Rng }
 
@@ -32,4 +32,29 @@ fn gamma(edit rng: Rng, shape: Shape) -> F64 {
       return d * v
     }
   }
+}
+
+// Returns the position of the highest rate, or none if there are no rates. If several tie for it,
+// each is equally likely. Draws from large shapes often round to the same rate.
+pub fn pick_highest(edit rng: Rng, rates: [F64]) -> Size? {
+  claim (result is none) == rates.is_empty()
+  claim if result is some(found) {
+    found < rates.size and every rate in rates { not (rate > rates[found]) }
+  }
+
+  if rates.is_empty() { return none }
+  var best: Size = 0, tied = 1
+  for turn in 1..rates.size {
+    invariant best < turn and every earlier in 0..turn { not (rates[earlier] > rates[best]) }
+
+    if rates[turn] > rates[best] {
+      best = turn
+      tied = 1
+    } else if rates[turn] == rates[best] {
+      tied += 1
+      if rng.below(tied) == 0 { best = turn }
+    }
+  }
+
+  best
 }

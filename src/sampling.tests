@@ -43,3 +43,16 @@ test "the largest shapes don't overflow" {
   expect beta(edit rng, F64.max_value(), 1.0) == 1.0
   expect beta(edit rng, 1.0, F64.max_value()) < 1e-300
 }
+
+// The tolerance is about four standard errors.
+test "the highest rates share the picks equally, whatever ties there are below them" {
+  rates = [0.2, 0.2, 0.2, 0.7, 0.1, 0.7, 0.2, 0.7]
+  var rng = random.new(1), times = List.filled(rates.size, 0)
+  for _ in 0..9000 {
+    times[pick_highest(edit rng, rates) else panic("there are rates")] += 1
+  }
+
+  for turn, rate in rates {
+    expect if rate == 0.7 { (times[turn] - 3000).abs() <= 180 } else { times[turn] == 0 }
+  }
+}
