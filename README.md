@@ -76,7 +76,7 @@ These hold after any series of calls that return. The proofs are checked for opt
 **Choices**
 - A choice makes one beta draw for each option, with 1 + its prior + its faded weight, for successes and for failures. No option drew a higher rate than the one that's chosen.
 - Those weights are the ones that `standing` gives right after the call, so even the first choice after a quiet spell sees all the fading and every expiry.
-- A ticket's stamp is a full 32 bits of a generator's number.
+- The draws and the ticket's stamp, which is a full 32 bits, come from your generator. Each goes on from where the last left it, and you get it back as the stamp left it.
 
 **Tickets**
 - Issued tickets equal the pending, settled and expired ones combined, and each of those is the true number of such tickets.

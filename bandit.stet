@@ -173,9 +173,14 @@ pub fn Bandit.choose_id(edit self, edit rng: Rng, now: Moment) -> (OptionId, Tic
       and @has_evidence_of(seen)
   }
 
-  // The stamp is 32 bits from the generator.
+  // The stamp is 32 bits from the generator, which goes on from the draw, and is handed back as the
+  // stamp left it. So the next choice doesn't use these numbers again.
+  claim before Rng.next(given) {
+    every Bandit<T>.draw_best(_, left) returned _ { identical(given, left) }
+  }
+
   claim if succeeds {
-    last Rng.next returned bits and result.1.stamp == u32.wrap(bits)
+    last Rng.next(left) returned bits and result.1.stamp == u32.wrap(bits) and identical(left, rng)
   }
 
   @advance(now)
@@ -292,6 +297,11 @@ fn Bandit.draw_best(self, edit rng: Rng) -> OptionId? {
     a == 1.0 + prior.successes + faded.successes and b == 1.0 + prior.failures + faded.failures
   }
 
+  // Each step goes on from where the last one left the generator.
+  claim before sampling.beta(given, _, _) { is_after_draws(given, old rng) }
+  claim before sampling.pick_highest(given, _) { is_after_draws(given, old rng) }
+  claim last sampling.pick_highest(left, _) returned _ and identical(left, rng)
+
   // No option drew a higher rate than the winner.
   claim if result is some(winner) {
     any turn, entry in @active.entry_list() { entry.key == winner and drew_highest(turn) }
@@ -341,6 +351,12 @@ spec fn Bandit.has_evidence_of(self, other: Bandit<T>) -> Bool {
     and identical(@ledger.records, other.ledger.records)
     and @ledger.now == other.ledger.now
     and @ledger.policy == other.ledger.policy
+}
+
+// Whether a generator is as the latest draw left it, or as it began if there has been no draw.
+spec fn is_after_draws(rng: Rng, began: Rng) -> Bool {
+  (sampling.beta never called and identical(rng, began))
+    or (last sampling.beta(left, _, _) returned _ and identical(rng, left))
 }
 
 // Whether no other draw gave a higher rate than this one.
