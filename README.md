@@ -83,6 +83,7 @@ These hold after any series of calls that return. The proofs are checked for opt
 - A ticket changes only by its own report, or by expiring, which happens in the first call whose time reaches its deadline.
 - `status` gives a ticket's true status, and gives none exactly when the ticket is closed or no ticket with its number and stamp was issued.
 - A report is taken exactly when its ticket was issued and isn't closed, unless it's late and the policy refuses that. Its result, or its reason for a refusal, is the true one, except that any ticket with a closed ticket's number is refused as `:closed`, whatever its stamp.
+- `report`, `advance`, `status` and `Ticket.read` never panic, whatever ticket, text or time they're given.
 
 **Evidence**
 - An option's counts of successes and failures are exactly what its tickets give: nothing for a pending one, the latest report for a settled one, and what the policy says for an expired one. So no ticket counts twice, and a correction replaces the earlier report.
@@ -95,7 +96,7 @@ These are only tested.
 - A ticket's text, the failures' messages, and two million open tickets (test/scale.stet).
 
 ## What's checked at run time
-It isn't proved that a call never panics. Each of these panics if it's false.
+It isn't proved that a call never panics, except for the four named above. Each of these panics if it's false.
 - A policy's times and a prior's weights are in range.
 - The id that's given to `standing` has a number that this bandit has given out.
 - A faded weight is finite and not negative, whenever it's read or drawn from.

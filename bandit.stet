@@ -211,6 +211,9 @@ pub fn Bandit.report(edit self, ticket: Ticket, outcome: Outcome, now: Moment) -
   claim (fails :closed) == @is_closed(ticket.number)
   claim (fails :unknown) == (not @is_closed(ticket.number) and not @is_open(ticket))
 
+  // Tickets come back from outside, so this has to hold whatever is in one.
+  claim never panics
+
   @advance(now)
   @ledger.report(ticket, outcome)
 }
@@ -219,6 +222,7 @@ pub fn Bandit.report(edit self, ticket: Ticket, outcome: Outcome, now: Moment) -
 // `report` do this too, so it's only needed to bring `status`, `counts` and `standing` up to date.
 pub fn Bandit.advance(edit self, now: Moment) {
   claim @has_aged(old self, now, except: none) and @counts().issued == (old self).counts().issued
+  claim never panics
 
   @ledger.advance(now)
 }
@@ -228,6 +232,7 @@ pub fn Bandit.status(self, ticket: Ticket) -> Status? {
   claim if result is some(found) { found == @ledger.history[ticket.number].status }
   claim if @takes_report(ticket, @ledger.now) { result is not none }
   claim (result is not none) == @is_open(ticket)
+  claim never panics
 
   // A ticket never looks pending after its deadline, or expired before it.
   claim if result is some(found) and found is not :settled(_) {

@@ -12,6 +12,8 @@ pub Ticket is Shown, FromText {
 
   // Reads a ticket's text, or returns none if it isn't one.
   fn read(text: Str) -> Ticket? {
+    claim never panics
+
     (digits, rest) = text.cut('-')
     hex = try rest
     if hex.size != 8 { return none }
