@@ -37,6 +37,11 @@ test "draws have the right mean and variance" {
   expect (sample.sum(x => (x - mean).powi(2)) / size / variance - 1.0).abs() < 0.05
 }
 
+test "a draw is from 0 to 1, for any shapes and any seed" (a: Shape, b: Shape, seed: Int) {
+  var rng = random.new(seed)
+  expect 0.0 <= beta(edit rng, a, b) <= 1.0
+}
+
 test "the largest shapes don't overflow" {
   var rng = random.new(1)
   expect beta(edit rng, F64.max_value(), F64.max_value()) == 0.5

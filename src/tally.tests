@@ -31,6 +31,16 @@ test "removing an outcome takes away what it weighs by then" {
   expect tally.count == 1 and tally.weight_at(start + 2h, 1h) == 1.0
 }
 
+test "removing a fresh outcome leaves one that has nearly faded" {
+  half_lives = each(1..=52)
+  now = start + half_lives * 1h
+  var tally = Tally()
+  tally.add(start, 1h)
+  tally.add(now, 1h)
+  tally.remove(now, 1h)
+  expect tally.weight_at(now, 1h) == 0.5.powi(half_lives)
+}
+
 test "the first and last possible times work with the shortest half-life" {
   first = start - Duration.from_seconds(Int.max_value())
   last = start + Duration.from_seconds(Int.max_value())
