@@ -7,7 +7,11 @@ Add it to a project with `stet add PATH_TO_THIS_FOLDER local/bandit`.
 import local/bandit { Bandit, Policy }
 import random
 
+// Unlike the wall clock, this can't be set to a wrong time.
+fn steady_time(began: MonotonicTime) -> Moment { Moment.epoch() + (Clock.monotonic() - began) }
+
 fn main() {
+  began = Clock.monotonic()
   var rng = random.new(Random.bytes(8).load_le64(0))
   var mirrors = Bandit<Text>.new(Policy {
     expire_after: 10m,
@@ -20,11 +24,11 @@ fn main() {
   _ = mirrors.add("north")
   _ = mirrors.add("south")
 
-  choice = mirrors.choose(edit rng, Clock.now())
+  choice = mirrors.choose(edit rng, steady_time(began))
   Console.print("trying {choice.option}, with ticket {choice.ticket}")
 
   // Later, when the outcome is known. Reporting again corrects it.
-  _ = mirrors.report(choice.ticket, :success, Clock.now()) catch refusal {
+  _ = mirrors.report(choice.ticket, :success, steady_time(began)) catch refusal {
     Log.line("dropped a report: {refusal}")
   }
 }
@@ -61,9 +65,10 @@ If you only hear of successes, as with clicks, count unanswered tickets as failu
 
 The last three answer as of the latest time that the bandit was given.
 
+- **The time** never goes back for a bandit. One time that's far in the future, even in a refused call, closes every ticket, and then nothing expires, fades or is freed until your clock catches up. So use a steady clock, as the example does, and never a time that came with a report.
 - **The prior** is optional. Without one, a new option might have any rate, so where rates are low it gets most of the choices until its first outcomes arrive. `Evidence { successes: 1.0, failures: 50.0 }` says to expect about 4%. A prior doesn't fade.
 - **A ticket** can leave the process as text: print it, and read it back with `Ticket.read(text)`. It also fits in your own JSON or Bytes types. Its random stamp catches a ticket from another bandit or an earlier run, if their generators differed. It isn't a secret, so check who is reporting.
-- **An id** is only for the bandit that gave it. In another, it names a different option or none, and `standing` may panic.
+- **An id** is only for the bandit that gave it. In another, it names a different option or none, so `retire` may take out the wrong one, and `standing` may panic.
 - **A bandit** lives in memory, and can't be saved. It takes 24 to 48 bytes for each open ticket. After a busy spell, it frees the spare memory once under a quarter as many are open. It keeps a small record for each option that it ever had. A choice takes about 30 ns for each option, and a report takes constant time, apart from the tickets that come due.
 
 ## What's proved
@@ -92,8 +97,8 @@ These hold after any series of calls that return. The proofs are checked for opt
 ## Where the proofs stop
 These are only tested.
 - **The arithmetic of fading** (src/tally.stet). The proofs say which outcomes are put into a sum and taken out, but not that the number that results is right. It's compared with a model that keeps every ticket, at half-lives from a microsecond to years, and with a formula over a million outcomes.
-- **The randomness** (src/sampling.stet). The proofs say what `beta` is asked for, but nothing about its answer, or that it ends. Tests check that the draws follow the beta distribution, that each option is chosen as often as it's likely to be the best, and that stamps differ from one bandit to another.
-- A ticket's text, the failures' messages, and two million open tickets (test/scale.stet).
+- **The randomness** (src/sampling.stet). The proofs say what `beta` is asked for, but nothing about its answer, or that it ends. Tests check that the draws follow the beta distribution, that each option is chosen as often as it's likely to be the best, that ties are shared equally, and that stamps differ from one bandit to another.
+- That closed tickets' memory is freed, that a ticket reads back from its text, the failures' messages, and two million open tickets (test/scale.stet).
 
 ## What's checked at run time
 It isn't proved that a call never panics, except for the four named above. Each of these panics if it's false.
