@@ -38,6 +38,9 @@ pub fn Tally.remove(edit self, attempted_at: Moment, half_life: HalfLife?) {
     @copies_of(term) == (old self).copies_of(term) - Int(term == Term { attempted_at, half_life })
   }
 
+  // A negative weight would make the next standing or choice panic.
+  claim @weight >= 0.0
+
   // Rounding can leave a trace of the outcome, or take a trace too much.
   rest = @weight - faded(@newest - attempted_at, half_life)
   @weight = if @count > 1 and rest > 0.0 { rest } else { 0.0 }

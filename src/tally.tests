@@ -41,6 +41,17 @@ test "removing a fresh outcome leaves one that has nearly faded" {
   expect tally.weight_at(now, 1h) == 0.5.powi(half_lives)
 }
 
+// The old outcomes are lost in the fresh one's rounding, so there's too little left to take one
+// from.
+test "removing an outcome that was rounded away doesn't make the weight negative" {
+  half_lives = each(55, 60, 1000)
+  now = start + half_lives * 1h
+  var tally = Tally()
+  for time in [start, start, now] { tally.add(time, 1h) }
+  for time in [now, start] { tally.remove(time, 1h) }
+  expect tally.count == 1 and 0.0 <= tally.weight_at(now, 1h) <= 0.5.powi(half_lives)
+}
+
 test "the first and last possible times work with the shortest half-life" {
   first = start - Duration.from_seconds(Int.max_value())
   last = start + Duration.from_seconds(Int.max_value())
