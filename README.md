@@ -81,7 +81,7 @@ These hold after any series of calls that return. The proofs are checked for opt
 **Choices**
 - A choice makes one beta draw for each option, with 1 + its prior + its faded weight, for successes and for failures. No option drew a higher rate than the one that's chosen.
 - Those weights are the ones that `standing` gives right after the call, so even the first choice after a quiet spell sees all the fading and every expiry.
-- The draws and the ticket's stamp, which is a full 32 bits, come from your generator. Each goes on from where the last left it, and you get it back as the stamp left it.
+- Your generator is passed to each draw in turn, and then gives the ticket its 32-bit stamp. It's never wound back between those steps, or after them.
 
 **Tickets**
 - Issued tickets equal the pending, settled and expired ones combined, and each of those is the true number of such tickets.
@@ -92,7 +92,7 @@ These hold after any series of calls that return. The proofs are checked for opt
 
 **Evidence**
 - An option's counts of successes and failures are exactly what its tickets give: nothing for a pending one, the latest report for a settled one, and what the policy says for an expired one. So no ticket counts twice, and a correction replaces the earlier report.
-- Its faded weights are summed from those same tickets and no others, each dated at its issue, and with the policy's half-life. They're read as of the latest time. Where a count is 0, so is its weight.
+- Its faded weights are summed from those same tickets and no others, each dated at its issue, and with the policy's half-life. They're read as of the latest time. Where a count is 0, so is its weight. Taking an outcome back never leaves a negative sum.
 
 ## Where the proofs stop
 These are only tested.
