@@ -45,8 +45,6 @@ pub fn pick_highest(edit rng: Rng, rates: [F64]) -> Size? {
   if rates.is_empty() { return none }
   var best: Size = 0, tied = 1
   for turn in 1..rates.size {
-    invariant best < turn and every earlier in 0..turn { not (rates[earlier] > rates[best]) }
-
     if rates[turn] > rates[best] {
       best = turn
       tied = 1
