@@ -67,6 +67,7 @@ pub fn Bandit.new(policy: Policy) -> Bandit<T> {
 
   // It has no time of its own, so the first call's is the one that counts.
   claim every time: Moment { result.ledger.now <= time }
+  claim result.latest_time() is none
 
   Bandit { active: Map(), ledger: Ledger(policy) }
 }
@@ -80,6 +81,7 @@ pub fn Bandit.add(edit self, take option: T, prior: Evidence = Evidence {}) -> O
   }
 
   claim @ledger.history == old @ledger.history and @ledger.now == old @ledger.now
+  claim @latest_time() == (old self).latest_time()
 
   // It starts with the prior that was given and an empty record, and the others keep theirs.
   claim identical(@prior_of(result), some(prior))
@@ -123,6 +125,17 @@ pub fn Bandit.ids(self) -> List<OptionId> {
   claim every i in 1..result.size { result[i - 1].number < result[i].number }
 
   @active.keys().sorted_by(id => id.number)
+}
+
+// Returns the id that has this number, even if its option has retired, or none if the number was
+// never given out.
+pub fn Bandit.id_of(self, number: Int) -> OptionId? {
+  claim if result is some(id) { id.number == number }
+  claim every id: OptionId {
+    if id.number == number { (result == id) == (@get(id) is not none or @has_retired(id)) }
+  }
+
+  if 0 <= number < @ledger.records.size { OptionId { number } } else { none }
 }
 
 // Draws a plausible success rate for each option, and returns a copy of the one that drew the
@@ -226,6 +239,9 @@ pub fn Bandit.advance(edit self, now: Moment) {
 
   @ledger.advance(now)
 }
+
+// Returns the latest time that the bandit was given, or none if it hasn't been given one.
+pub fn Bandit.latest_time(self) -> Moment? { @ledger.latest_time() }
 
 // Returns none for a ticket that's closed, or that this bandit didn't issue.
 pub fn Bandit.status(self, ticket: Ticket) -> Status? {
@@ -342,6 +358,7 @@ spec fn Bandit.prior_of(self, id: OptionId) -> Evidence? { (try @active.get(id))
 // The options are as they were.
 spec fn Bandit.has_aged(self, before: Bandit<T>, now: Moment, except: Size?) -> Bool {
   @ledger.now == max(before.ledger.now, now)
+    and @latest_time() == max(before.latest_time() else now, now)
     and identical(@active, before.active)
     and @ledger.records.size == before.ledger.records.size
     and @ledger.history.size >= before.ledger.history.size

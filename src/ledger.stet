@@ -34,6 +34,7 @@ pub data Entry { option: Size, stamp: u32, issued_at: Moment, status: Status }
 pub type Ledger {
   pub readonly policy: Policy,
   pub readonly now: Moment = earliest_time,
+  has_time: Bool = false,  // `now` can't say, since a caller may give the earliest time.
   pub readonly counts: Counts = Counts {},
   pub readonly records: List<Record> = [],
   open: Deque<Entry> = Deque(),  // The tickets that haven't been closed, oldest first.
@@ -43,6 +44,8 @@ pub type Ledger {
   // Every ticket that was ever issued, by its number. Only proofs see this, so it takes no memory.
   pub readonly history: ProofOnly<List<Entry>> = proof_only([]),
 }
+  claim @has_time or @now == earliest_time
+
   // No ticket goes missing, and each is counted under the status that it has.
   claim @counts.issued == @counts.pending + @counts.settled + @counts.expired
   claim @counts.issued == @history.size
@@ -89,6 +92,10 @@ pub type Ledger {
   }
 
 pub fn Ledger.new(policy: Policy) -> Ledger { Ledger { policy } }
+
+pub fn Ledger.latest_time(self) -> Moment? {
+  if @has_time { @now } else { none }
+}
 
 // Starts an empty record, and returns the number of its option.
 pub fn Ledger.add_option(edit self) -> Size {
@@ -138,7 +145,7 @@ pub fn Ledger.report(edit self, ticket: Ticket, outcome: Outcome) -> Effect fail
 // Moves the time on, and expires and closes the tickets that are due. An earlier time changes
 // nothing, which keeps the tickets in the order of their deadlines.
 pub fn Ledger.advance(edit self, now: Moment) {
-  claim @now == max(old @now, now) and @policy == old @policy
+  claim @now == max(old @now, now) and @has_time and @policy == old @policy
   claim @history.size == old @history.size and @records.size == old @records.size
   claim every number, entry in old @history { @history[number] == aged(entry, @now, @policy) }
   claim every number, entry in @history {
@@ -146,6 +153,7 @@ pub fn Ledger.advance(edit self, now: Moment) {
   }
 
   @now = max(@now, now)
+  @has_time = true
   while @overdue < @open.size and @now - @open[@overdue].issued_at >= @policy.expire_after {
     invariant every number, entry in old @history {
       @history[number] == entry or @history[number] == aged(entry, @now, @policy)

@@ -63,6 +63,8 @@ fn Model.weights(self, id: OptionId, outcome: Outcome) -> List<F64> {
 }
 
 fn Model.expect_same(self, real: Bandit<Int>, ids: [OptionId]) {
+  expect real.latest_time() == @rules.scale.first + @time * @rules.scale.tick
+  for number in -1..=ids.size { expect real.id_of(number) == ids.get(number) }
   expect real.counts() == Counts {
     issued: @attempts.size,
     pending: @attempts.count(attempt => @status(attempt) is :pending),

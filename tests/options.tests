@@ -60,3 +60,12 @@ test "an application can key its own data by id" {
   prices[colors.add("red")] = 5
   expect prices.get(colors.choose(edit rng, start).id) == 5
 }
+
+test "a number gives its id back, even a retired one, unless it was never given out" {
+  var colors = Bandit<Text>.new(hourly)
+  red = colors.add("red")
+  green = colors.add("green")
+  _ = colors.retire(red)
+  expect colors.id_of(red.number) == red and colors.id_of(green.number) == green
+  expect colors.id_of(each(2, -1, Int.max_value(), Int.min_value())) is none
+}

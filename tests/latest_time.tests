@@ -1,0 +1,23 @@
+import bandit { Bandit, NoOptions, Ticket }
+import random
+import ./helpers { hourly, start }
+
+const forever = Duration.from_seconds(Int.max_value())
+
+test "there's no latest time until one is given, and any time counts" {
+  var colors = Bandit<Text>.new(hourly)
+  _ = colors.retire(colors.add("red"))
+  expect colors.latest_time() is none
+  time = each(start - forever, start, start + forever)
+  colors.advance(time)
+  expect colors.latest_time() == time
+}
+
+test "a refused call moves the latest time on, and a stale one leaves it" {
+  var colors = Bandit<Text>.new(hourly), rng = random.new(1)
+  expect colors.choose(edit rng, start + 1m) fails NoOptions {}
+  expect colors.latest_time() == start + 1m
+  expect colors.report(Ticket { number: 0, stamp: 0 }, :success, start + 2m) fails :unknown
+  colors.advance(start)
+  expect colors.latest_time() == start + 2m
+}
