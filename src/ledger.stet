@@ -1,9 +1,12 @@
 // Keeps the tickets, and the record that they add up to for each option. It knows options only by
 // number, and makes no choices.
 
+part saved_ledger
+
+import ./envelope { BadSave }
 import ./policy { Policy }
 import ./record { Outcome, Record }
-import ./tally { Term }
+import ./tally { Margin, SavedTally, Term }
 import ./ticket { Ticket }
 
 const earliest_time = Moment.epoch() - Duration.from_seconds(Int.max_value())
@@ -110,13 +113,16 @@ pub fn Ledger.issue(edit self, option: Size, stamp: u32) -> Ticket {
   claim identical(@records, old @records) and @now == old @now and @policy == old @policy
 
   ticket = Ticket { number: @counts.issued, stamp }
-  entry = Entry { option, stamp, issued_at: @now, status: :pending }
+  @push_pending(Entry { option, stamp, issued_at: @now, status: :pending })
+  ticket
+}
+
+fn Ledger.push_pending(edit self, entry: Entry) {
   @open.push_back(entry)
   @most_open = max(@most_open, @open.size)
   @history = proof_only(@history + [entry])
   @counts.issued += 1
   @counts.pending += 1
-  ticket
 }
 
 pub fn Ledger.status(self, ticket: Ticket) -> Status? { @open[try @position(ticket)].status }

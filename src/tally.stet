@@ -55,6 +55,58 @@ pub fn Tally.weight_at(self, now: Moment, half_life: HalfLife?) -> F64 {
   if @count == 0 { 0.0 } else { @weight * faded(now - @newest, half_life) }
 }
 
+pub data SavedTally { count: Size, weight: F64, newest: Moment }
+
+pub fn Tally.saved(self) -> SavedTally {
+  SavedTally { count: @count, weight: @weight, newest: @newest }
+}
+
+// Counts outcomes whose weights aren't known, and leaves it to `restore` to supply those.
+pub fn Tally.add_weightless(edit self, count: Size, attempted_at: Moment, half_life: HalfLife?) {
+  if @count == 0 { @newest = attempted_at }
+  @count += count
+  @terms = proof_only(@terms + repeated(Term { attempted_at, half_life }, count))
+}
+
+// Why a saved sum may differ from one that's worked out again.
+pub data Margin {
+  closed: Size,       // How many outcomes were added with no weight.
+  closed_by: Moment,  // None of those was attempted later than this.
+  largest_sum: F64,   // The most that the sum can ever have been, which its rounding error follows.
+}
+
+// A step rounds by about 1e-16 of the largest sum, so this allows for a trillion steps that all err
+// the same way. Refusing a real save would do far more harm than taking a slightly wrong one.
+const most_rounding = 1e-3
+
+// Takes on a saved sum, or returns false if these outcomes can't have come to it.
+pub fn Tally.restore(
+  edit self,
+  saved: SavedTally,
+  margin: Margin,
+  now: Moment,
+  half_life: HalfLife?,
+) -> Bool {
+  is_possible = if @count == 0 {
+    saved.weight == 0.0
+  } else {
+    @newest <= saved.newest <= now and @could_weigh(saved, margin, half_life)
+  }
+
+  if saved.count != @count or not is_possible { return false }
+  @weight = saved.weight
+  @newest = saved.newest
+  true
+}
+
+fn Tally.could_weigh(self, saved: SavedTally, margin: Margin, half_life: HalfLife?) -> Bool {
+  if half_life is none { return saved.weight == F64(@count) }
+  least = @weight_at(saved.newest, half_life)
+  most = least + F64(margin.closed) * faded(max(saved.newest - margin.closed_by, 0s), half_life)
+  rounding = most_rounding * margin.largest_sum
+  saved.weight >= 0.0 and least - rounding <= saved.weight <= most + rounding
+}
+
 // Returns what one outcome of this age weighs. With no half-life, nothing fades.
 fn faded(age: Duration, half_life: HalfLife?) -> F64 {
   period = half_life else return 1.0
@@ -66,6 +118,10 @@ fn faded(age: Duration, half_life: HalfLife?) -> F64 {
 pub spec fn Tally.copies_of(self, term: Term) -> Int { @terms.count(other => other == term) }
 
 pub spec fn Tally.is_no_later_than(self, now: Moment) -> Bool { @count == 0 or @newest <= now }
+
+pub spec fn repeated<T: Exact>(item: T, count: Int) -> [T] {
+  if count <= 0 { [] } else { repeated(item, count - 1) + [item] }
+}
 
 spec fn without_one(terms: [Term], term: Term) -> [Term] {
   at = terms.find(term) else return terms

@@ -1,0 +1,145 @@
+// Saves a ledger, and rebuilds it from a save that may have been forged.
+//
+// The save's totals aren't trusted. Its tickets are put into a new ledger, by steps that keep the
+// ledger's rules, and it's refused unless they add up to what it says.
+
+part of ledger
+
+// No real bandit gets this far, and it leaves the counts years of room before they could overflow.
+const most_issued = 1 << 53
+
+pub data SavedLedger {
+  policy: Policy,
+  latest_time: Moment?,
+  counts: Counts,
+  records: List<SavedRecord>,
+  open: List<Entry>,
+}
+
+pub data SavedRecord { successes: SavedTally, failures: SavedTally }
+
+pub fn Ledger.saved(self) -> SavedLedger {
+  SavedLedger {
+    policy: @policy,
+    latest_time: @latest_time(),
+    counts: @counts,
+    records: @records.map(record => SavedRecord {
+      successes: record.successes.saved(),
+      failures: record.failures.saved(),
+    }),
+    open: @open.map(entry => entry),
+  }
+}
+
+pub fn Ledger.restore(saved: SavedLedger) -> Ledger fails BadSave {
+  var ledger = Ledger(saved.policy)
+  if saved.latest_time is some(time) { ledger.advance(time) }
+  closed = closed_outcomes(saved)
+  var expired = Size.of(saved.counts.expired - saved.open.count(entry => entry.status is :expired))
+    else fail :damaged
+
+  for outcomes in closed { ledger.restore_option(outcomes, edit expired) }
+  ledger.open.reserve(saved.open.size)
+  for entry in saved.open { ledger.restore_open(entry) }
+  if ledger.counts != saved.counts { fail :damaged }
+  for option, record in saved.records {
+    ledger.restore_sum(option, :success, record.successes, closed[option].successes)
+    ledger.restore_sum(option, :failure, record.failures, closed[option].failures)
+  }
+
+  ledger
+}
+
+data Outcomes { successes: Size, failures: Size }
+
+fn Outcomes.of(self, outcome: Outcome) -> edit Size {
+  match outcome {
+    :success => @successes
+    :failure => @failures
+  }
+}
+
+// Returns each option's outcomes that no open ticket accounts for.
+fn closed_outcomes(saved: SavedLedger) -> List<Outcomes> fails BadSave {
+  var closed = saved.records.map(record => Outcomes {
+    successes: record.successes.count,
+    failures: record.failures.count,
+  })
+
+  for entry in saved.open {
+    outcome = counted_as(entry.status, saved.policy) else continue
+    edit outcomes = closed.get(entry.option) else fail :damaged
+    if outcomes.of(outcome) == 0 { fail :damaged }
+    outcomes.of(outcome) -= 1
+  }
+
+  closed
+}
+
+// Adds an option, with closed tickets that give it these outcomes. Nothing says which options the
+// closed tickets expired for, and nothing depends on it, so each takes as many of those as it can.
+fn Ledger.restore_option(edit self, closed: Outcomes, edit expired_left: Size) fails BadSave {
+  var settled = closed, expired = expired_left
+  if @policy.unanswered is :counted_as(outcome) {
+    expired = min(expired, closed.of(outcome))
+    settled.of(outcome) -= expired
+  }
+
+  option = @add_option()
+  @restore_closed(option, :settled(:success), settled.successes)
+  @restore_closed(option, :settled(:failure), settled.failures)
+  @restore_closed(option, :expired, expired)
+  expired_left -= expired
+}
+
+// Counts some closed tickets. Their stamps and times are gone, so the history gets stand-ins that
+// are dated at the earliest time.
+fn Ledger.restore_closed(edit self, option: Size, status: Status, count: Size) fails BadSave {
+  if count == 0 { return }
+  if @now - earliest_time < @policy.close_after { fail :damaged }
+  if count > most_issued - @counts.issued { fail :damaged }
+
+  entry = Entry { option, stamp: 0, issued_at: earliest_time, status }
+  if counted_as(status, @policy) is some(outcome) {
+    @records[option].tally(outcome).add_weightless(count, entry.issued_at, @policy.half_life)
+  }
+
+  @history = proof_only(@history + tally.repeated(entry, count))
+  @counts.issued += count
+  @counts.of(status) += count
+}
+
+// Adds an open ticket, which has to be the newest so far.
+fn Ledger.restore_open(edit self, entry: Entry) fails BadSave {
+  if not @could_be_open(entry) or @counts.issued >= most_issued { fail :damaged }
+  if @open.last() is some(newest) and entry.issued_at < newest.issued_at { fail :damaged }
+
+  @push_pending(Entry { ..entry, status: :pending })
+  if entry.status is not :pending { @set_status(@open.size - 1, entry.status) }
+  if @now - entry.issued_at >= @policy.expire_after { @overdue = @open.size }
+}
+
+fn Ledger.could_be_open(self, entry: Entry) -> Bool {
+  age = @now - entry.issued_at
+  suits_its_age = match entry.status {
+    :pending => age < @policy.expire_after
+    :settled(_) => true
+    :expired => age >= @policy.expire_after
+  }
+
+  @has_time and entry.option < @records.size and 0s <= age < @policy.close_after and suits_its_age
+}
+
+// Puts a saved sum in place of the one that was just worked out from the open tickets, which lacks
+// the closed ones and has rounded differently.
+fn Ledger.restore_sum(edit self, option: Size, outcome: Outcome, saved: SavedTally, closed: Size)
+    fails BadSave {
+  edit record = @records[option]
+  margin = Margin {
+    closed,
+    closed_by: @now - @policy.close_after,
+    largest_sum: F64(record.successes.count) + F64(record.failures.count),
+  }
+
+  if not record.tally(outcome).restore(saved, margin, @now, @policy.half_life) { fail :damaged }
+}
