@@ -6,14 +6,17 @@
 
 pub module
 
+import bytes { Bytes }
 import random { Rng }
-import ./src/ledger { Entry, Ledger, aged }
+import ./src/envelope
+import ./src/ledger { Entry, Ledger, SavedLedger, aged }
 import ./src/policy
 import ./src/record
 import ./src/sampling
 import ./src/tally
 import ./src/ticket
 
+pub type BadSave = envelope.BadSave
 pub type Counts = ledger.Counts
 pub type Effect = ledger.Effect
 pub type HalfLife = tally.HalfLife
@@ -290,6 +293,54 @@ pub fn Bandit.standing(self, id: OptionId) -> Standing {
     failures: outcomes.failures.count,
     faded: @faded(id),
   }
+}
+
+// What a save holds. Later versions have to keep reading this, and all the types inside it.
+data SavedBandit is Bytes {
+  // These are in the order that they draw in, which decides the random numbers that each gets.
+  options: List<SavedOption>,
+  ledger: SavedLedger,
+}
+
+data SavedOption { number: Size, prior: Evidence, written: List<u8> }
+
+// Returns bytes that `restore` turns back into this bandit. `write_option` is called once for each
+// option that hasn't retired.
+pub fn Bandit.save<T: Owned, E>(self, write_option: fn(T) -> List<u8> fails E) -> List<u8> fails E {
+  options = @active.map((id, candidate) => SavedOption {
+    number: id.number,
+    prior: candidate.prior,
+    written: write_option(candidate.option),
+  })
+
+  envelope.wrap(bytes.encode(SavedBandit { options, ledger: @ledger.saved() }))
+}
+
+// Returns the bandit as it was when it was saved, at the latest time that it had then.
+// `read_option` is given what `write_option` wrote, and returns none if it can't read that.
+pub fn Bandit.restore(save: [u8], read_option: fn([u8]) -> T?) -> Bandit<T> fails BadSave {
+  saved = bytes.try_decode<SavedBandit>(envelope.unwrap(save)) else fail :damaged
+  restored = Ledger.restore(saved.ledger)
+  if not has_valid_numbers(saved.options, restored.records.size) { fail :damaged }
+
+  var active = Map<OptionId, Candidate<T>>()
+  for found in saved.options {
+    option = read_option(found.written) else fail :unreadable_option(found.number)
+    active[OptionId { number: found.number }] = Candidate { option, prior: found.prior }
+  }
+
+  Bandit { active, ledger: restored }
+}
+
+// Whether each option has a number that was given out, and no two have the same one.
+fn has_valid_numbers(options: [SavedOption], given_out: Size) -> Bool {
+  var is_taken = List.filled(given_out, false)
+  for option in options {
+    if option.number >= given_out or is_taken[option.number] { return false }
+    is_taken[option.number] = true
+  }
+
+  true
 }
 
 fn Bandit.record_of(self, id: OptionId) -> read record.Record {

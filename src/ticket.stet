@@ -1,7 +1,7 @@
 // What an application keeps between a choice and its outcome.
 
 // Tickets are numbered from 0 in the order of their issue. The stamp is random, so that a ticket
-// from another bandit, or from before a restart, isn't taken for the one that has its number.
+// from another bandit, or one that a restore forgot, isn't taken for the one that has its number.
 pub data Ticket { number: Size, stamp: u32 }
 
 // A ticket prints as in "17-9f3a01bc", which can go in a URL, a message or a database.

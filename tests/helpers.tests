@@ -1,4 +1,4 @@
-import bandit { Policy }
+import bandit { Bandit, Policy }
 
 pub const start = Moment.epoch()
 
@@ -8,4 +8,10 @@ pub const hourly = Policy {
   late_reports: :accepted,
   close_after: 5h,
   half_life: 1h,
+}
+
+pub fn save_texts(texts: Bandit<Text>) -> List<u8> { texts.save(text => copy text.bytes) }
+
+pub fn restore_texts(save: [u8]) -> Bandit<Text> {
+  Bandit<Text>.restore(save, written => written.utf8())
 }
