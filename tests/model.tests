@@ -3,6 +3,7 @@
 
 import bandit { Bandit, Counts, Effect, OptionId, Outcome, Policy, Refusal, Status, Ticket }
 import bandit { LateReports, Unanswered }
+import bytes
 import random
 import ./helpers { start }
 
@@ -89,7 +90,7 @@ fn Model.expect_same(self, real: Bandit<Int>, ids: [OptionId]) {
 
 // A step's number picks an option or a ticket, counting back from the newest. Its jump is how far
 // the caller's clock is from the latest time so far.
-type Step = add | retire(u8) | choose(Jump) | report(u8, Outcome, Jump) | advance(Jump)
+type Step = add | retire(u8) | choose(Jump) | report(u8, Outcome, Jump) | advance(Jump) | restart
 
 fn compare(rules: Rules, steps: [Step]) {
   var real = Bandit<Int>.new(Policy {
@@ -131,6 +132,10 @@ fn compare(rules: Rules, steps: [Step]) {
         expect answer == ((Answer.done(model.report(number, outcome))) catch why { :refused(why) })
       }
       :advance(jump) => real.advance(model.read_clock(jump))
+      :restart => {
+        save = real.save(option => bytes.encode(option))
+        real = Bandit<Int>.restore(save, written => bytes.try_decode<Int>(written))
+      }
     }
 
     expect real.ids() == active
@@ -162,13 +167,14 @@ test "it agrees with the model over a long and busy run, under each kind of poli
   }
 
   var rng = random.new(3)
-  steps = List.filled_by(300, _ => {
+  steps = List.filled_by(330, _ => {
     jump = if rng.chance(0.2) { rng.between(-1, 2) } else { 0 }
     outcome: Outcome = if rng.chance(0.5) { :success } else { :failure }
-    match rng.below(30) {
+    match rng.below(33) {
       0 | 1 => Step.add
       2 => Step.retire(u8(rng.below(4)))
       3..=15 => Step.choose(jump)
+      30..=32 => Step.restart
       else => Step.report(u8(rng.below(25)), outcome, jump)
     }
   })
