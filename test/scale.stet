@@ -1,6 +1,7 @@
 // Runs the package at sizes that the other tests don't reach, and prints how long each part takes.
 
 import bandit { Bandit, Counts, Policy }
+import bytes
 import random
 
 const start = Moment.epoch()
@@ -18,6 +19,7 @@ data WrongAnswer { about: Text }
 fn main() {
   many_tickets(2_000_000)
   many_options(100_000)
+  large_save(2_000_000)
 }
 
 fn many_tickets(count: Size) {
@@ -33,6 +35,9 @@ fn many_tickets(count: Size) {
     for ticket in answered { options.report(ticket, :success, start + 10m) }
     for ticket in answered { options.report(ticket, :failure, start + 20m) }
   })
+
+  // The corrections have left as much rounding error as any test does.
+  options = restarted(options)
 
   timed("expiring and closing all the tickets at once", () => options.advance(start + 24h))
   expected = Counts { issued: count, settled: answered.size, expired: count - answered.size }
@@ -53,11 +58,44 @@ fn many_options(count: Size) {
     for _ in 0..100 { _ = options.choose(edit rng, start) }
   })
 
+  options = timed("saving and restoring them", () => restarted(options))
   timed("retiring all but one", () => {
     for id in ids[1..] { _ = options.retire(id) }
   })
 
   if options.choose(edit rng, start).id != ids[0] { fail WrongAnswer { about: "the last option" } }
+}
+
+fn restarted(options: Bandit<Int>) -> Bandit<Int> {
+  save = options.save(option => bytes.encode(option))
+  Bandit<Int>.restore(save, written => bytes.try_decode<Int>(written))
+}
+
+// A ticket takes the most room when it's settled, and its time is far from 1970.
+fn large_save(count: Size) {
+  now = start + 17_000 * 365 * 24h
+  var colors = Bandit<Text>.new(policy), rng = random.new(1)
+  for color in ["red", "green", "blue"] { _ = colors.add(color) }
+  for n in 0..count {
+    ticket = colors.choose(edit rng, now + n * 1ms).ticket
+    colors.report(ticket, if rng.chance(0.05) { :success } else { :failure }, now)
+  }
+
+  check_save("{count} open tickets", colors, 64_000_000)
+  colors.advance(now + 24h)
+  check_save("{count} closed tickets", colors, 999)
+}
+
+fn check_save(what: Str, colors: Bandit<Text>, most_bytes: Size) {
+  save = timed("saving {what}", () => colors.save(color => copy color.bytes))
+  if save.size > most_bytes { fail WrongAnswer { about: "the size of {what}" } }
+  restored = timed("restoring those {save.size} bytes", () => {
+    Bandit<Text>.restore(save, written => written.utf8())
+  })
+
+  if restored.counts() != colors.counts() or restored.save(color => copy color.bytes) != save {
+    fail WrongAnswer { about: "restoring {what}" }
+  }
 }
 
 fn timed<R, E>(what: Str, work: fn() -> R fails E) -> R fails E {
