@@ -7,7 +7,8 @@ Add it to a project with `stet add PATH_TO_THIS_FOLDER local/bandit`.
 import local/bandit { Bandit, Policy }
 import random
 
-// Unlike the wall clock, this can't be set to a wrong time.
+// Unlike the wall clock, this can't be set to a wrong time. But it starts from zero in each run, so
+// a bandit that's saved needs the clock under "Restarting".
 fn steady_time(began: MonotonicTime) -> Moment { Moment.epoch() + (Clock.monotonic() - began) }
 
 fn main() {
@@ -59,17 +60,104 @@ If you only hear of successes, as with clicks, count unanswered tickets as failu
 | `report(ticket, outcome, now)` | Records `:success` or `:failure`, in place of any earlier report. It returns `:recorded`, `:recorded_late`, `:corrected` or `:repeated`, or fails with `:unknown`, `:expired` or `:closed`. |
 | `advance(now)` | Expires and closes the tickets that are due, as `choose` and `report` also do. |
 | `get(id)`, `ids()` | Return an option, and the ids of those that haven't retired. |
+| `id_of(number)` | Returns the id that has this `number`, even a retired option's, or none if the number was never given out. |
+| `save(write_option)` | Returns the bandit as bytes, for you to store, and changes nothing. |
+| `Bandit<T>.restore(save, read_option)` | Returns the bandit that was saved, or fails with a `BadSave`. |
+| `latest_time()` | Returns the latest time that the bandit was given, or none if it hasn't been given one. |
 | `status(ticket)` | Returns `:pending`, `:settled(outcome)` or `:expired`, or none if the ticket is closed or unknown. |
 | `counts()` | Returns how many tickets were `issued`, and are `pending`, `settled` and `expired`. |
 | `standing(id)` | Returns an option's `successes` and `failures`, and their `faded` weights. |
 
 The last three answer as of the latest time that the bandit was given.
 
-- **The time** never goes back for a bandit. One time that's far in the future, even in a refused call, closes every ticket, and then nothing expires, fades or is freed until your clock catches up. So use a steady clock, as the example does, and never a time that came with a report.
+- **The time** never goes back for a bandit. One time that's far in the future, even in a refused call, closes every ticket, and then nothing expires, fades or is freed until your clock catches up. A save keeps that time too. So use a steady clock, as the examples do, and never a time that came with a report.
 - **The prior** is optional. Without one, a new option might have any rate, so where rates are low it gets most of the choices until its first outcomes arrive. `Evidence { successes: 1.0, failures: 50.0 }` says to expect about 4%. A prior doesn't fade.
-- **A ticket** can leave the process as text: print it, and read it back with `Ticket.read(text)`. It also fits in your own JSON or Bytes types. Its random stamp catches a ticket from another bandit or an earlier run, if their generators differed. It isn't a secret, so check who is reporting.
-- **An id** is only for the bandit that gave it. In another, it names a different option or none, so `retire` may take out the wrong one, and `standing` may panic.
-- **A bandit** lives in memory, and can't be saved. It takes 24 to 48 bytes for each open ticket. After a busy spell, it frees the spare memory once under a quarter as many are open. It keeps a small record for each option that it ever had. A choice takes about 30 ns for each option, and a report takes constant time, apart from the tickets that come due.
+- **A ticket** can leave the process as text: print it, and read it back with `Ticket.read(text)`. It also fits in your own JSON or Bytes types. Its random stamp catches a ticket from another bandit, or one that a restore forgot, if their generators differed. It isn't a secret, so check who is reporting.
+- **An id** is only for the bandit that gave it, and those restored from its later saves. To store one, keep its `number`. In another, it names a different option or none, so `retire` may take out the wrong one, and `standing` may panic.
+- **A bandit** takes 24 to 48 bytes of memory for each open ticket. After a busy spell, it frees the spare memory once under a quarter as many are open. It keeps a small record for each option that it ever had. A choice takes about 30 ns for each option, and a report takes constant time, apart from the tickets that come due.
+
+## Restarting
+A save holds the policy, the latest time, the options with their ids and priors, every record, the counts and the open tickets. A restored bandit carries on exactly: the same calls, times and random numbers give the same answers, to the last digit. The generator stays yours, and isn't saved.
+
+This program is demo/restart.stet. Run it with `stet run demo/restart.stet`, and then again with `-- TICKET`, one run at a time.
+
+```stet
+// Each run takes the tickets that have succeeded as its arguments, and makes one more choice.
+
+import local/bandit { Bandit, Policy, Ticket }
+import io
+import random
+
+const policy = Policy {
+  expire_after: 10m,
+  unanswered: :counted_as(:failure),
+  late_reports: :accepted,
+  close_after: 1h,
+  half_life: 24h,
+}
+
+// This reads the wall clock once, so that downtime counts, and is steady from then on.
+type SteadyClock { first: Moment, began: MonotonicTime }
+
+// It starts no earlier than the bandit's time, so a wall clock that was set back can't stall that.
+fn SteadyClock.new(latest_time: Moment?) -> SteadyClock {
+  wall_time = Clock.now()
+  SteadyClock { first: max(wall_time, latest_time else wall_time), began: Clock.monotonic() }
+}
+
+fn SteadyClock.now(self) -> Moment { @first + (Clock.monotonic() - @began) }
+
+// Only a missing file starts afresh. A save that's refused stops the program, and is left as it is.
+fn load() -> Bandit<Text> {
+  save = io.read("mirrors.save") catch io.Error { reason: :missing, .. } {
+    var mirrors = Bandit<Text>.new(policy)
+    for name in ["north", "south"] { _ = mirrors.add(name) }
+    return mirrors
+  }
+
+  Bandit<Text>.restore(save, written => written.utf8())
+}
+
+fn main() {
+  var mirrors = load()
+  clock = SteadyClock(mirrors.latest_time())
+
+  // Each run needs a new seed, so that its tickets differ from any that a crash has lost.
+  var rng = random.new(Random.bytes(8).load_le64(0))
+
+  for argument in Env.args() {
+    ticket = Ticket.read("{argument}") else {
+      Log.line("{argument} isn't a ticket")
+      continue
+    }
+
+    _ = mirrors.report(ticket, :success, clock.now()) catch refusal {
+      Log.line("dropped a report: {refusal}")
+    }
+  }
+
+  choice = mirrors.choose(edit rng, clock.now())
+  io.save("mirrors.save", mirrors.save(name => copy name.bytes))
+  Console.print("trying {choice.option}, with ticket {choice.ticket}")
+}
+```
+
+- **Options** can be of any type. `write_option` returns an option's bytes, and `read_option` turns them back, or returns none. A retired option isn't written, though its record and its tickets are.
+- **Downtime** counts like any quiet spell. Restoring doesn't move the time, and the next call that has a time does. So your clock has to carry on from run to run. One that starts from zero would stall the bandit until it caught up. The example trusts the wall clock not to be far ahead when a run starts.
+- **A restore goes back to the save.** All that happened afterwards is forgotten, including reports and retirements, so an option that you retired since can be chosen again. An option that you added since is gone, and its number will go to the next that's added, so drop its id.
+- **A ticket that was issued after the save** is refused, even once its number is used again, but only if the random numbers differ. If you repeat them, it's taken for the new ticket with its number. So seed each run afresh.
+- **The size** is about 21 bytes for each open ticket, and nothing for a closed one. Each option that the bandit ever had adds a small record. Two million open tickets take 42 MB, and well under a second to save and restore.
+
+A bad save is refused whole, with one of these. Damage to the first 12 bytes may give any of the first three.
+
+| `BadSave` | What it means |
+|-|-|
+| `:not_a_save` | The bytes don't begin as a save does. |
+| `:later_version` | A later version of the package wrote it. Later versions will keep reading today's saves. |
+| `:damaged` | It was cut short, added to or altered, or what it holds doesn't add up. |
+| `:unreadable_option(number)` | `read_option` returned none for the option with this number. |
+
+The checksum is against accidents. Someone who can write to your saves can forge evidence, though not a bandit that breaks the rules below.
 
 ## What's proved
 These hold after any series of calls that return. The proofs are checked for options of type Int, and some for Text too. A project that imports the package proves its claims about stored state again, in its own `stet prove`.
