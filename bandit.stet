@@ -334,6 +334,10 @@ pub fn Bandit.restore(save: [u8], read_option: fn([u8]) -> T?) -> Bandit<T> fail
 
 // Whether each option has a number that was given out, and no two have the same one.
 fn has_valid_numbers(options: [SavedOption], given_out: Size) -> Bool {
+  claim if result {
+    every option in options { option.number < given_out }
+  }
+
   var is_taken = List.filled(given_out, false)
   for option in options {
     if option.number >= given_out or is_taken[option.number] { return false }

@@ -118,6 +118,10 @@ pub fn Ledger.issue(edit self, option: Size, stamp: u32) -> Ticket {
 }
 
 fn Ledger.push_pending(edit self, entry: Entry) {
+  proved require entry.status is :pending and entry.option < @records.size
+  proved require entry.issued_at <= @now
+  proved require every earlier in @history { earlier.issued_at <= entry.issued_at }
+
   @open.push_back(entry)
   @most_open = max(@most_open, @open.size)
   @history = proof_only(@history + [entry])

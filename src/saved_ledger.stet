@@ -32,15 +32,27 @@ pub fn Ledger.saved(self) -> SavedLedger {
 }
 
 pub fn Ledger.restore(saved: SavedLedger) -> Ledger fails BadSave {
+  claim if succeeds { result.is_up_to_date() }
+
   var ledger = Ledger(saved.policy)
   if saved.latest_time is some(time) { ledger.advance(time) }
   closed = closed_outcomes(saved)
   var expired = Size.of(saved.counts.expired - saved.open.count(entry => entry.status is :expired))
     else fail :damaged
 
-  for outcomes in closed { ledger.restore_option(outcomes, edit expired) }
+  for outcomes in closed {
+    invariant ledger.has_only_stand_ins()
+
+    ledger.restore_option(outcomes, edit expired)
+  }
+
   ledger.open.reserve(saved.open.size)
-  for entry in saved.open { ledger.restore_open(entry) }
+  for entry in saved.open {
+    invariant ledger.is_up_to_date()
+
+    ledger.restore_open(entry)
+  }
+
   if ledger.counts != saved.counts { fail :damaged }
   for option, record in saved.records {
     ledger.restore_sum(option, :success, record.successes, closed[option].successes)
@@ -79,6 +91,9 @@ fn closed_outcomes(saved: SavedLedger) -> List<Outcomes> fails BadSave {
 // Adds an option, with closed tickets that give it these outcomes. Nothing says which options the
 // closed tickets expired for, and nothing depends on it, so each takes as many of those as it can.
 fn Ledger.restore_option(edit self, closed: Outcomes, edit expired_left: Size) fails BadSave {
+  proved require @has_only_stand_ins()
+  claim @has_only_stand_ins() and @records.size == old @records.size + 1
+
   var settled = closed, expired = expired_left
   if @policy.unanswered is :counted_as(outcome) {
     expired = min(expired, closed.of(outcome))
@@ -95,6 +110,9 @@ fn Ledger.restore_option(edit self, closed: Outcomes, edit expired_left: Size) f
 // Counts some closed tickets. Their stamps and times are gone, so the history gets stand-ins that
 // are dated at the earliest time.
 fn Ledger.restore_closed(edit self, option: Size, status: Status, count: Size) fails BadSave {
+  proved require option < @records.size and status is not :pending and @has_only_stand_ins()
+  claim @has_only_stand_ins()
+
   if count == 0 { return }
   if @now - earliest_time < @policy.close_after { fail :damaged }
   if count > most_issued - @counts.issued { fail :damaged }
@@ -104,13 +122,26 @@ fn Ledger.restore_closed(edit self, option: Size, status: Status, count: Size) f
     @records[option].tally(outcome).add_weightless(count, entry.issued_at, @policy.half_life)
   }
 
-  @history = proof_only(@history + tally.repeated(entry, count))
+  spec stand_ins = tally.repeated(entry, count)
+
+  // The prover can find this for itself, but only after a long search.
+  prove every other in 0..@records.size {
+    every outcome: Outcome {
+      stand_ins.count(added => gives(added, other, outcome, @policy))
+        == if gives(entry, other, outcome, @policy) { count } else { 0 }
+    }
+  }
+
+  @history = proof_only(@history + stand_ins)
   @counts.issued += count
   @counts.of(status) += count
 }
 
 // Adds an open ticket, which has to be the newest so far.
 fn Ledger.restore_open(edit self, entry: Entry) fails BadSave {
+  proved require @is_up_to_date()
+  claim @is_up_to_date()
+
   if not @could_be_open(entry) or @counts.issued >= most_issued { fail :damaged }
   if @open.last() is some(newest) and entry.issued_at < newest.issued_at { fail :damaged }
 
@@ -142,4 +173,10 @@ fn Ledger.restore_sum(edit self, option: Size, outcome: Outcome, saved: SavedTal
   }
 
   if not record.tally(outcome).restore(saved, margin, @now, @policy.half_life) { fail :damaged }
+}
+
+// The claims are written in terms of these definitions, which are never compiled.
+
+spec fn Ledger.has_only_stand_ins(self) -> Bool {
+  @open.is_empty() and every entry in @history { entry.issued_at == earliest_time }
 }

@@ -63,6 +63,13 @@ pub fn Tally.saved(self) -> SavedTally {
 
 // Counts outcomes whose weights aren't known, and leaves it to `restore` to supply those.
 pub fn Tally.add_weightless(edit self, count: Size, attempted_at: Moment, half_life: HalfLife?) {
+  proved require @count == 0 or attempted_at <= @newest
+  claim every term: Term {
+    @copies_of(term)
+      == (old self).copies_of(term)
+        + if term == Term { attempted_at, half_life } { count } else { 0 }
+  }
+
   if @count == 0 { @newest = attempted_at }
   @count += count
   @terms = proof_only(@terms + repeated(Term { attempted_at, half_life }, count))
@@ -100,6 +107,8 @@ pub fn Tally.restore(
 }
 
 fn Tally.could_weigh(self, saved: SavedTally, margin: Margin, half_life: HalfLife?) -> Bool {
+  proved require @is_no_later_than(saved.newest)
+
   if half_life is none { return saved.weight == F64(@count) }
   least = @weight_at(saved.newest, half_life)
   most = least + F64(margin.closed) * faded(max(saved.newest - margin.closed_by, 0s), half_life)
@@ -120,6 +129,8 @@ pub spec fn Tally.copies_of(self, term: Term) -> Int { @terms.count(other => oth
 pub spec fn Tally.is_no_later_than(self, now: Moment) -> Bool { @count == 0 or @newest <= now }
 
 pub spec fn repeated<T: Exact>(item: T, count: Int) -> [T] {
+  claim result.size == max(count, 0) and every other in result { identical(other, item) }
+
   if count <= 0 { [] } else { repeated(item, count - 1) + [item] }
 }
 
