@@ -25,6 +25,8 @@ BadSave is Shown {
 }
 
 pub fn wrap(contents: [u8]) -> List<u8> {
+  claim is_intact(result) and contents_of(result) == contents
+
   var save = List<u8>()
   save.reserve(header_size + contents.size + checksum_size)
   save.extend(signature)
@@ -35,6 +37,10 @@ pub fn wrap(contents: [u8]) -> List<u8> {
 }
 
 pub fn unwrap(save: [u8]) -> [u8] fails BadSave {
+  claim succeeds == is_intact(save)
+  claim if succeeds { result == contents_of(save) }
+  claim never panics
+
   if not save.starts_with(signature) { fail :not_a_save }
 
   // This comes before the checksum, since a later format may have another kind.
@@ -45,4 +51,33 @@ pub fn unwrap(save: [u8]) -> [u8] fails BadSave {
   if found != version or end < header_size { fail :damaged }
   if save.le32(end) != crc.crc32(0, save[..end]) { fail :damaged }
   save[header_size..end]
+}
+
+// Changing any one byte of a save gets it refused.
+pub proof fn shows_change(save: [u8], at: Size, byte: u8) {
+  require is_intact(save), at < save.size, byte != save[at]
+  claim not is_intact(save.with_item_at(at, byte))
+
+  end = save.size - checksum_size
+  if at < end {
+    crc.crc32_shows_change(0, save[..end], at, byte)
+    prove save.with_item_at(at, byte)[..end] == save[..end].with_item_at(at, byte)
+  } else {
+    prove save.with_item_at(at, byte)[..end] == save[..end]
+  }
+}
+
+// The claims are written in terms of these definitions, which are never compiled.
+
+pub spec fn is_intact(save: [u8]) -> Bool {
+  end = save.size - checksum_size
+  end >= header_size
+    and save[..signature.size] == signature.bytes
+    and little_endian(save[signature.size..header_size]) == version
+    and little_endian(save[end..]) == crc.crc32_of(0, save[..end])
+}
+
+pub spec fn contents_of(save: [u8]) -> [u8] {
+  end = save.size - checksum_size
+  if end >= header_size { save[header_size..end] } else { [] }
 }

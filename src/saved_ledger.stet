@@ -19,6 +19,8 @@ pub data SavedLedger {
 pub data SavedRecord { successes: SavedTally, failures: SavedTally }
 
 pub fn Ledger.saved(self) -> SavedLedger {
+  claim @is_saved_as(result)
+
   SavedLedger {
     policy: @policy,
     latest_time: @latest_time(),
@@ -33,6 +35,8 @@ pub fn Ledger.saved(self) -> SavedLedger {
 
 pub fn Ledger.restore(saved: SavedLedger) -> Ledger fails BadSave {
   claim if succeeds { result.is_up_to_date() }
+  claim if succeeds { result.is_saved_as(saved) }
+  claim never panics
 
   var ledger = Ledger(saved.policy)
   if saved.latest_time is some(time) { ledger.advance(time) }
@@ -40,14 +44,17 @@ pub fn Ledger.restore(saved: SavedLedger) -> Ledger fails BadSave {
   var expired = Size.of(saved.counts.expired - saved.open.count(entry => entry.status is :expired))
     else fail :damaged
 
-  for outcomes in closed {
+  for option, outcomes in closed {
+    invariant ledger.records.size == option
     invariant ledger.has_only_stand_ins()
 
     ledger.restore_option(outcomes, edit expired)
   }
 
   ledger.open.reserve(saved.open.size)
-  for entry in saved.open {
+  for at, entry in saved.open {
+    invariant ledger.records.size == closed.size
+    invariant ledger.open.items() == saved.open[..at]
     invariant ledger.is_up_to_date()
 
     ledger.restore_open(entry)
@@ -55,6 +62,9 @@ pub fn Ledger.restore(saved: SavedLedger) -> Ledger fails BadSave {
 
   if ledger.counts != saved.counts { fail :damaged }
   for option, record in saved.records {
+    invariant ledger.records.size == closed.size
+    invariant every done in 0..option { saved.records[done].is_of(ledger.records[done]) }
+
     ledger.restore_sum(option, :success, record.successes, closed[option].successes)
     ledger.restore_sum(option, :failure, record.failures, closed[option].failures)
   }
@@ -73,6 +83,8 @@ fn Outcomes.of(self, outcome: Outcome) -> edit Size {
 
 // Returns each option's outcomes that no open ticket accounts for.
 fn closed_outcomes(saved: SavedLedger) -> List<Outcomes> fails BadSave {
+  claim if succeeds { result.size == saved.records.size }
+
   var closed = saved.records.map(record => Outcomes {
     successes: record.successes.count,
     failures: record.failures.count,
@@ -140,7 +152,8 @@ fn Ledger.restore_closed(edit self, option: Size, status: Status, count: Size) f
 // Adds an open ticket, which has to be the newest so far.
 fn Ledger.restore_open(edit self, entry: Entry) fails BadSave {
   proved require @is_up_to_date()
-  claim @is_up_to_date()
+  claim @is_up_to_date() and @records.size == old @records.size
+  claim if succeeds { @open.items() == (old @open).items() + [entry] }
 
   if not @could_be_open(entry) or @counts.issued >= most_issued { fail :damaged }
   if @open.last() is some(newest) and entry.issued_at < newest.issued_at { fail :damaged }
@@ -176,6 +189,20 @@ fn Ledger.restore_sum(edit self, option: Size, outcome: Outcome, saved: SavedTal
 }
 
 // The claims are written in terms of these definitions, which are never compiled.
+
+// Whether the save holds all that the ledger's answers depend on.
+pub spec fn Ledger.is_saved_as(self, saved: SavedLedger) -> Bool {
+  @policy == saved.policy
+    and @latest_time() == saved.latest_time
+    and @counts == saved.counts
+    and @open.items() == saved.open
+    and @records.size == saved.records.size
+    and every option, record in @records { saved.records[option].is_of(record) }
+}
+
+spec fn SavedRecord.is_of(self, record: Record) -> Bool {
+  record.successes.is_saved_as(@successes) and record.failures.is_saved_as(@failures)
+}
 
 spec fn Ledger.has_only_stand_ins(self) -> Bool {
   @open.is_empty() and every entry in @history { entry.issued_at == earliest_time }

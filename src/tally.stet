@@ -128,6 +128,10 @@ pub spec fn Tally.copies_of(self, term: Term) -> Int { @terms.count(other => oth
 
 pub spec fn Tally.is_no_later_than(self, now: Moment) -> Bool { @count == 0 or @newest <= now }
 
+pub spec fn Tally.is_saved_as(self, saved: SavedTally) -> Bool {
+  @count == saved.count and identical(@weight, saved.weight) and @newest == saved.newest
+}
+
 pub spec fn repeated<T: Exact>(item: T, count: Int) -> [T] {
   claim result.size == max(count, 0) and every other in result { identical(other, item) }
 
