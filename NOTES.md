@@ -3,7 +3,7 @@
 ## Open questions
 Each says what the package does today.
 - **How far off may a saved weight be?** A real weight has rounding error, and closed tickets' times are gone, so it can't be worked out again. A save is refused as damaged if a weight is outside what its tickets could weigh, by over a thousandth for each outcome that its option has. Rounding would take a trillion reports to get that far. With no half-life, it has to be exact. A tighter limit would catch more forgeries, but might refuse a real save.
-- **How many tickets may a save say were issued?** Up to 2^53, which would take over ten years of doing nothing but choosing. More is refused as damaged, since a forged count could otherwise overflow in the next choice.
+- **How many tickets may a save say were issued?** Up to 2^53, which would take over ten years of doing nothing but choosing. More is refused as damaged, since a forged count could otherwise overflow in the next choice. A save that's forged right at this limit or the one above may restore, and then have its own later saves refused.
 
 ## Rules that must always hold
 1. An attempt that I'm still waiting on never counts as a failure, or as anything else.

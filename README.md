@@ -79,7 +79,7 @@ The last three answer as of the latest time that the bandit was given.
 ## Restarting
 A save holds the policy, the latest time, the options with their ids and priors, every record, the counts and the open tickets. A restored bandit carries on exactly: the same calls, times and random numbers give the same answers, to the last digit. The generator stays yours, and isn't saved.
 
-This program is demo/restart.stet. Run it with `stet run demo/restart.stet`, and then again with `-- TICKET`, one run at a time.
+This program is demo/restart.stet. Run it with `stet run demo/restart.stet`, and then again with `-- TICKET`, one run at a time. In your own project, `stet needs src/main.stet --fix` lets it use its file.
 
 ```stet
 // Each run takes the tickets that have succeeded as its arguments, and makes one more choice.
@@ -157,14 +157,15 @@ A bad save is refused whole, with one of these. Damage to the first 12 bytes may
 | `:damaged` | It was cut short, added to or altered, or what it holds doesn't add up. |
 | `:unreadable_option(number)` | `read_option` returned none for the option with this number. |
 
-The checksum is against accidents. Someone who can write to your saves can forge evidence, though not a bandit that breaks the rules below.
+The checksum is against accidents. Someone who can write to your saves can forge evidence, though not a bandit that breaks what's proved below.
 
 ## What's proved
-These hold after any series of calls that return. The proofs are checked for options of type Int, and some for Text too. A project that imports the package proves its claims about stored state again, in its own `stet prove`.
+These hold after any series of calls that return, including restores of any bytes. A save has no closed tickets, so after a restore, what's said of those holds of stand-ins that have the same totals. The proofs are checked for options of type Int or Text. A project that imports the package proves its claims about stored state again, in its own `stet prove`.
 
 **Options**
 - A retired option is never chosen, and never comes back under its id. `choose` fails only if there are no options.
 - A new option has an empty record and the prior that it was given, and keeps that prior until it retires. `ids` lists exactly the options that haven't retired, oldest first.
+- `id_of` gives an id exactly when its option is present or has retired.
 
 **Choices**
 - A choice makes one beta draw for each option, with 1 + its prior + its faded weight, for successes and for failures. No option drew a higher rate than the one that's chosen.
@@ -182,14 +183,22 @@ These hold after any series of calls that return. The proofs are checked for opt
 - An option's counts of successes and failures are exactly what its tickets give: nothing for a pending one, the latest report for a settled one, and what the policy says for an expired one. So no ticket counts twice, and a correction replaces the earlier report.
 - Its faded weights are summed from those same tickets and no others, each dated at its issue, and with the policy's half-life. They're read as of the latest time. Where a count is 0, so is its weight. Taking an outcome back never leaves a negative sum.
 
+**Saves and time**
+- `latest_time` is none for a new bandit, and then the latest that `choose`, `report` or `advance` was given.
+- If a save restores, the bandit has the policy, latest time, counts, records and open tickets of the one that was saved, and its options have the same ids, priors and order of drawing. Weights and priors are the same to the last bit.
+- A save with any one byte changed is refused.
+- `restore` never panics, whatever bytes it's given, unless your `read_option` does.
+
 ## Where the proofs stop
 These are only tested.
 - **The arithmetic of fading** (src/tally.stet). The proofs say which outcomes are put into a sum and taken out, but not that the number that results is right. It's compared with a model that keeps every ticket, at half-lives from a microsecond to years, and with a formula over a million outcomes.
 - **The randomness** (src/sampling.stet). The proofs say what `beta` is asked for, but nothing about its answer, or that it ends. Tests check that the draws follow the beta distribution, that each option is chosen as often as it's likely to be the best, that ties are shared equally, and that stamps differ from one bandit to another.
-- That closed tickets' memory is freed, that a ticket reads back from its text, the failures' messages, and two million open tickets (test/scale.stet).
+- **That a real save is never refused,** and that each option comes back as it was written. A twin that's restored after every call is compared with a bandit that never is, and two saves of the first version are kept in tests/version_1/.
+- **The rest of refusing a save:** which reason is given, saves that are cut short or added to, the memory that forged ones take, and forged weights. A weight is checked on every restore against what its tickets could weigh, with the allowance for rounding that NOTES.md gives.
+- That closed tickets' memory is freed, that a ticket reads back from its text, the failures' messages, and two million open tickets, with the size of their save (test/scale.stet).
 
 ## What's checked at run time
-It isn't proved that a call never panics, except for the four named above. Each of these panics if it's false.
+It isn't proved that a call never panics, except for the five named above. Each of these panics if it's false.
 - A policy's times and a prior's weights are in range.
 - The id that's given to `standing` has a number that this bandit has given out.
 - A faded weight is finite and not negative, whenever it's read or drawn from.

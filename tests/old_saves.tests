@@ -22,6 +22,8 @@ test "a save of version 1 restores its options and tickets" {
   expect colors.ids().map(id => "{id.number} {colors.get(id) else ""}") == ["1 green", "2 blue"]
   expect colors.counts() == Counts { issued: 9, pending: 1, settled: 6, expired: 2 }
   expect colors.status(expired) == :expired and colors.status(pending) == :pending
+
+  // This line alone goes when there's a version 2. Until then, it catches a change of format.
   expect save_texts(colors) == save
 }
 
