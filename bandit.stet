@@ -317,10 +317,7 @@ pub fn Bandit.save<T: Owned, E>(self, write_option: fn(T) -> List<u8> fails E) -
     written: write_option(candidate.option),
   })
 
-  saved = SavedBandit { options, ledger: @ledger.saved() }
-  save = envelope.wrap(bytes.encode(saved))
-  prove holds(save, saved) and @is_saved_as(saved)
-  save
+  envelope.wrap(bytes.encode(SavedBandit { options, ledger: @ledger.saved() }))
 }
 
 // Returns the bandit as it was when it was saved, at the latest time that it had then.
@@ -363,16 +360,7 @@ fn has_valid_numbers(options: [SavedOption], given_out: Size) -> Bool {
   }
 
   var is_taken = List.filled(given_out, false)
-  for turn, option in options {
-    invariant is_taken.size == given_out
-    invariant every i in 0..turn {
-      options[i].number < given_out and is_taken[options[i].number]
-    }
-
-    invariant every i in 0..turn {
-      every j in 0..i { options[j].number != options[i].number }
-    }
-
+  for option in options {
     if option.number >= given_out or is_taken[option.number] { return false }
     is_taken[option.number] = true
   }

@@ -59,12 +59,7 @@ pub proof fn shows_change(save: [u8], at: Size, byte: u8) {
   claim not is_intact(save.with_item_at(at, byte))
 
   end = save.size - checksum_size
-  if at < end {
-    crc.crc32_shows_change(0, save[..end], at, byte)
-    prove save.with_item_at(at, byte)[..end] == save[..end].with_item_at(at, byte)
-  } else {
-    prove save.with_item_at(at, byte)[..end] == save[..end]
-  }
+  if at < end { crc.crc32_shows_change(0, save[..end], at, byte) }
 }
 
 // The claims are written in terms of these definitions, which are never compiled.

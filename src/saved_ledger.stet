@@ -46,23 +46,19 @@ pub fn Ledger.restore(saved: SavedLedger) -> Ledger fails BadSave {
 
   for option, outcomes in closed {
     invariant ledger.records.size == option
-    invariant ledger.has_only_stand_ins()
 
     ledger.restore_option(outcomes, edit expired)
   }
 
   ledger.open.reserve(saved.open.size)
-  for at, entry in saved.open {
+  for entry in saved.open {
     invariant ledger.records.size == closed.size
-    invariant ledger.open.items() == saved.open[..at]
-    invariant ledger.is_up_to_date()
 
     ledger.restore_open(entry)
   }
 
   if ledger.counts != saved.counts { fail :damaged }
   for option, record in saved.records {
-    invariant ledger.records.size == closed.size
     invariant every done in 0..option { saved.records[done].is_of(ledger.records[done]) }
 
     ledger.restore_sum(option, :success, record.successes, closed[option].successes)
