@@ -44,6 +44,11 @@ pub data Standing { successes: Size, failures: Size, faded: Evidence }
 
 pub data Choice<T: Owned> { option: T, id: OptionId, ticket: Ticket }
 
+// Whether a returning visitor has their earlier ticket's option, or one from an ordinary choice.
+pub type Origin = kept | drawn
+
+pub data ReturnChoice<T: Owned> { option: T, id: OptionId, ticket: Ticket, origin: Origin }
+
 pub data NoOptions {}
 
 NoOptions is Shown {
@@ -201,7 +206,32 @@ pub fn Bandit.choose_id(edit self, edit rng: Rng, now: Moment) -> (OptionId, Tic
 
   @advance(now)
   id = @draw_best(edit rng) else fail NoOptions {}
-  (id, @ledger.issue(id.number, u32.wrap(rng.next())))
+  (id, @issue(edit rng, id))
+}
+
+// Chooses for a visitor who has come back. If their earlier ticket is open and its option hasn't
+// retired, they keep that option, and otherwise this is `choose`. Either way, the ticket is new.
+pub fn Bandit.choose_again<T: Owned + Copy>(
+  edit self,
+  edit rng: Rng,
+  earlier: Ticket,
+  now: Moment,
+) -> ReturnChoice<T> fails NoOptions {
+  (id, ticket, origin) = @choose_id_again(edit rng, earlier, now)
+  ReturnChoice { option: @active[id].option, id, ticket, origin }
+}
+
+// Does the same as `choose_again`, for options that are too large to copy or that can't be copied.
+pub fn Bandit.choose_id_again(
+  edit self,
+  edit rng: Rng,
+  earlier: Ticket,
+  now: Moment,
+) -> (OptionId, Ticket, Origin) fails NoOptions {
+  @advance(now)
+  if @option_to_keep(earlier) is some(id) { return (id, @issue(edit rng, id), :kept) }
+  (id, ticket) = @choose_id(edit rng, now)
+  (id, ticket, :drawn)
 }
 
 // Records how a ticket's attempt went. A second report for a ticket replaces the first.
@@ -234,8 +264,8 @@ pub fn Bandit.report(edit self, ticket: Ticket, outcome: Outcome, now: Moment) -
   @ledger.report(ticket, outcome)
 }
 
-// Moves the bandit's time on, and expires and closes the tickets that are due. `choose` and
-// `report` do this too, so it's only needed to bring `status`, `counts` and `standing` up to date.
+// Moves the bandit's time on, and expires and closes the tickets that are due. Choices and
+// reports do this too, so it's only needed to bring `status`, `counts` and `standing` up to date.
 pub fn Bandit.advance(edit self, now: Moment) {
   claim @has_aged(old self, now, except: none) and @counts().issued == (old self).counts().issued
   claim never panics
@@ -378,6 +408,18 @@ fn Bandit.faded(self, id: OptionId) -> Evidence {
     successes: outcomes.successes.weight_at(@ledger.now, @ledger.policy.half_life),
     failures: outcomes.failures.weight_at(@ledger.now, @ledger.policy.half_life),
   }
+}
+
+fn Bandit.issue(edit self, edit rng: Rng, id: OptionId) -> Ticket {
+  proved require @active.has(id)
+
+  @ledger.issue(id.number, u32.wrap(rng.next()))
+}
+
+// Returns an open ticket's option, unless it has retired, since a ticket can outlast its option.
+fn Bandit.option_to_keep(self, earlier: Ticket) -> OptionId? {
+  id = OptionId { number: try @ledger.option_of(earlier) }
+  if @active.has(id) { id } else { none }
 }
 
 // Returns the option that draws the highest rate, or none if there are no options.

@@ -131,6 +131,9 @@ fn Ledger.push_pending(edit self, entry: Entry) {
 
 pub fn Ledger.status(self, ticket: Ticket) -> Status? { @open[try @position(ticket)].status }
 
+// Returns the number of a ticket's option, or none if the ticket is closed or unknown.
+pub fn Ledger.option_of(self, ticket: Ticket) -> Size? { @open[try @position(ticket)].option }
+
 pub fn Ledger.report(edit self, ticket: Ticket, outcome: Outcome) -> Effect fails Refusal {
   claim if fails { identical(self, old self) }
   claim if succeeds {
