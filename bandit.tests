@@ -45,8 +45,9 @@ fn expect_sound_or_refused(contents: [u8]) {
   var rng = random.new(1)
   now = colors.latest_time() else start
   open = colors.ledger.saved().open
+  first_open = colors.counts().issued - open.size
   for at, entry in open {
-    ticket = Ticket { number: colors.counts().issued - open.size + at, stamp: entry.stamp }
+    ticket = Ticket { number: first_open + at, stamp: entry.stamp }
     expect colors.status(ticket) == entry.status
     for outcome in Outcome.all {
       _ = colors.report(ticket, outcome, now) catch refusal { expect refusal == :expired }
@@ -55,6 +56,11 @@ fn expect_sound_or_refused(contents: [u8]) {
 
   _ = colors.add("yellow")
   expect colors.ids().has(colors.choose(edit rng, now).id)
+  for at, entry in open {
+    earlier = Ticket { number: first_open + at, stamp: entry.stamp }
+    expect colors.ids().has(colors.choose_again(edit rng, earlier, now).id)
+  }
+
   colors.advance(now + 1h)
   counts = colors.counts()
   expect counts.issued == counts.pending + counts.settled + counts.expired

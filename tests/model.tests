@@ -49,6 +49,12 @@ fn Model.report(edit self, number: Int, outcome: Outcome) -> Effect fails Refusa
   if status == :settled(outcome) { :repeated } else { :corrected }
 }
 
+// Returns the option that a visitor keeps, if they come back with this ticket.
+fn Model.kept_option(self, earlier: Ticket, active: [OptionId]) -> OptionId? {
+  attempt = try @attempts.first_where(attempt => attempt.ticket == earlier)
+  if not @is_closed(attempt) and active.has(attempt.id) { attempt.id } else { none }
+}
+
 // Returns the weight of each attempt that counts as this outcome for this option.
 fn Model.weights(self, id: OptionId, outcome: Outcome) -> List<F64> {
   counted = @attempts.filter(
@@ -90,7 +96,16 @@ fn Model.expect_same(self, real: Bandit<Int>, ids: [OptionId]) {
 
 // A step's number picks an option or a ticket, counting back from the newest. Its jump is how far
 // the caller's clock is from the latest time so far.
-type Step = add | retire(u8) | choose(Jump) | report(u8, Outcome, Jump) | advance(Jump) | restart
+type Step =
+  | add
+  | retire(u8)
+  | choose(Jump)
+  | come_back(u8, Stamp, Jump)
+  | report(u8, Outcome, Jump)
+  | advance(Jump)
+  | restart
+
+type Stamp = as_issued | altered
 
 fn compare(rules: Rules, steps: [Step]) {
   var real = Bandit<Int>.new(Policy {
@@ -121,6 +136,25 @@ fn compare(rules: Rules, steps: [Step]) {
         expect (choice is none) == active.is_empty()
         if choice is some(made) {
           expect active.has(made.id) and ids[made.option] == made.id
+          model.attempts.push(Attempt { ticket: made.ticket, id: made.id, time: model.time })
+        }
+      }
+      :come_back(pick, stamp, jump) => if not model.attempts.is_empty() {
+        now = model.read_clock(jump)
+        var earlier = copy model.attempts[picked(model.attempts.size, pick)].ticket
+        if stamp == :altered { earlier.stamp ^= 1 }
+        var twin = copy real, same_rng = copy rng
+        choice = (some(real.choose_again(edit rng, earlier, now))) catch _ { none }
+        expect (choice is none) == active.is_empty()
+        if choice is some(made) {
+          expect ids[made.option] == made.id and made.ticket.number == model.attempts.size
+          if model.kept_option(earlier, active) is some(id) {
+            expect made.origin == :kept and made.id == id
+          } else {
+            expect made.origin == :drawn
+            expect twin.choose_id(edit same_rng, now) == (made.id, made.ticket)
+          }
+
           model.attempts.push(Attempt { ticket: made.ticket, id: made.id, time: model.time })
         }
       }
@@ -167,14 +201,16 @@ test "it agrees with the model over a long and busy run, under each kind of poli
   }
 
   var rng = random.new(3)
-  steps = List.filled_by(330, _ => {
+  steps = List.filled_by(400, _ => {
     jump = if rng.chance(0.2) { rng.between(-1, 2) } else { 0 }
     outcome: Outcome = if rng.chance(0.5) { :success } else { :failure }
-    match rng.below(33) {
+    match rng.below(40) {
       0 | 1 => Step.add
       2 => Step.retire(u8(rng.below(4)))
       3..=15 => Step.choose(jump)
       30..=32 => Step.restart
+      33..=38 => Step.come_back(u8(rng.below(40)), :as_issued, jump)
+      39 => Step.come_back(u8(rng.below(4)), :altered, jump)
       else => Step.report(u8(rng.below(25)), outcome, jump)
     }
   })

@@ -5,9 +5,14 @@ import random { Rng }
 import ./helpers { hourly, restore_texts, save_texts, start }
 
 // A call's number picks an option, or a ticket, counting back from the newest.
-type Call = add(Evidence) | retire(u8) | choose | report(u8, Outcome) | advance
+type Call = add(Evidence) | retire(u8) | choose | come_back(u8) | report(u8, Outcome) | advance
 
 type Run { options: Bandit<Text>, rng: Rng, added: Size = 0, tickets: List<Ticket> = [] }
+
+fn Run.picked_ticket(self, pick: u8) -> Ticket? {
+  if @tickets.is_empty() { return none }
+  @tickets[@tickets.size - 1 - Int(pick) % @tickets.size]
+}
 
 // Makes a call, and returns its answer as text.
 fn Run.make(edit self, call: Call, now: Moment) -> Text {
@@ -25,9 +30,14 @@ fn Run.make(edit self, call: Call, now: Moment) -> Text {
       @tickets.push(choice.ticket)
       "{choice.option}, {choice.id.number}, {choice.ticket}"
     }
+    :come_back(pick) => {
+      earlier = @picked_ticket(pick) else return "no tickets"
+      choice = @options.choose_again(edit @rng, earlier, now) catch refusal { return "{refusal}" }
+      @tickets.push(choice.ticket)
+      "{choice.option}, {choice.id.number}, {choice.ticket}, {choice.origin}"
+    }
     :report(pick, outcome) => {
-      if @tickets.is_empty() { return "no tickets" }
-      ticket = @tickets[@tickets.size - 1 - Int(pick) % @tickets.size]
+      ticket = @picked_ticket(pick) else return "no tickets"
       effect = @options.report(ticket, outcome, now) catch refusal { return "{refusal}" }
       "{effect}"
     }
@@ -76,6 +86,7 @@ test "a twin gives the same answers over a thousand choices, under each kind of 
   for _ in 0..1000 {
     now += rng.between(-30_000_000, 150_000_000) * 1us
     calls.push((:choose, now))
+    if rng.chance(0.2) { calls.push((:come_back(u8(rng.below(60))), now)) }
     for _ in 0..rng.below(3) {
       calls.push((:report(u8(rng.below(30)), Outcome.all[rng.below(2)]), now))
     }
@@ -103,7 +114,7 @@ test "a twin gives the same answers at the first and last possible times" {
 
   var calls = [(Call.add(Evidence { successes: F64.max_value() }), start)].list()
   for now in [start - forever, start - forever + 1us, start + forever] {
-    for call in [Call.choose, :choose, :report(0, :success), :report(0, :failure)] {
+    for call in [Call.choose, :choose, :report(0, :success), :report(0, :failure), :come_back(0)] {
       calls.push((call, now))
     }
   }
