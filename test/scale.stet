@@ -19,6 +19,7 @@ data WrongAnswer { about: Text }
 fn main() {
   many_tickets(2_000_000)
   many_options(100_000)
+  many_returns(2_000_000, 100_000)
   large_save(2_000_000)
 }
 
@@ -64,6 +65,28 @@ fn many_options(count: Size) {
   })
 
   if options.choose(edit rng, start).id != ids[0] { fail WrongAnswer { about: "the last option" } }
+}
+
+// Drawing among this many options at each return would take hours.
+fn many_returns(count: Size, option_count: Size) {
+  var options = Bandit<Int>.new(policy), rng = random.new(1)
+  for n in 0..option_count { _ = options.add(n) }
+  first = options.choose(edit rng, start)
+  var latest = first.ticket
+  timed("{count} returns among {option_count} options", () => {
+    for n in 0..count {
+      earlier = if n % 2 == 0 { first.ticket } else { latest }
+      again = options.choose_again(edit rng, earlier, start + n * 1us)
+      if again.origin != :kept or again.id != first.id { fail WrongAnswer { about: "a return" } }
+      latest = again.ticket
+    }
+  })
+
+  again = options.choose_again(edit rng, latest, start + 24h)
+  expected = Counts { issued: count + 2, pending: 1, expired: count + 1 }
+  if again.origin != :drawn or options.counts() != expected {
+    fail WrongAnswer { about: "a return after all the tickets have closed" }
+  }
 }
 
 fn restarted(options: Bandit<Int>) -> Bandit<Int> {
