@@ -217,6 +217,26 @@ pub fn Bandit.choose_again<T: Owned + Copy>(
   earlier: Ticket,
   now: Moment,
 ) -> ReturnChoice<T> fails NoOptions {
+  claim fails == @active.is_empty() and @has_aged(old self, now, except: none)
+  claim @counts().issued == (old self).counts().issued + Int(succeeds)
+  claim if succeeds { identical(@get(result.id), some(result.option)) }
+  claim if succeeds {
+    not @has_retired(result.id) and @has_just_issued(result.id, result.ticket)
+  }
+
+  // It chooses just as `choose_id_again` does.
+  claim Bandit<T>.choose_id_again.calls.size == 1
+  claim before Bandit<T>.choose_id_again(seen, given, shown, time) {
+    identical(seen, old self) and identical(given, old rng) and shown == earlier and time == now
+  }
+
+  claim every Bandit<T>.choose_id_again(left, used, _, _) returned made {
+    succeeds
+      and made == (result.id, result.ticket, result.origin)
+      and identical(left, self)
+      and identical(used, rng)
+  }
+
   (id, ticket, origin) = @choose_id_again(edit rng, earlier, now)
   ReturnChoice { option: @active[id].option, id, ticket, origin }
 }
@@ -228,6 +248,50 @@ pub fn Bandit.choose_id_again(
   earlier: Ticket,
   now: Moment,
 ) -> (OptionId, Ticket, Origin) fails NoOptions {
+  spec is_kept = (old self).keeps_option(earlier, now)
+
+  // As in any choice, no earlier ticket is touched, and no retired option is given out.
+  claim fails == @active.is_empty() and @has_aged(old self, now, except: none)
+  claim @counts().issued == (old self).counts().issued + Int(succeeds)
+  claim if succeeds { @get(result.0) is not none }
+  claim if succeeds {
+    not @has_retired(result.0) and @has_just_issued(result.0, result.1)
+  }
+
+  // A visitor whose ticket still has a status is never moved off an option that's still here.
+  claim if @status(earlier) is not none {
+    seen = OptionId { number: @ledger.history[earlier.number].option }
+    if @get(seen) is not none { succeeds and result.0 == seen }
+  }
+
+  // A kept option is the earlier ticket's, and the generator gives nothing but the new stamp.
+  claim if succeeds { (result.2 == :kept) == is_kept }
+  claim if is_kept {
+    succeeds
+      and result.0.number == old @ledger.history[earlier.number].option
+      and Rng.next.calls.size == 1
+      and last Rng.next(left) returned bits
+      and result.1.stamp == u32.wrap(bits)
+      and identical(left, rng)
+  }
+
+  claim before Rng.next(given) {
+    if is_kept { identical(given, old rng) }
+  }
+
+  // Any other return is one ordinary choice, made once the time has moved on.
+  claim Bandit<T>.choose_id.calls.size == Int(not is_kept)
+  claim before Bandit<T>.choose_id(seen, given, time) {
+    seen.has_aged(old self, now, except: none)
+      and seen.counts().issued == (old self).counts().issued
+      and identical(given, old rng)
+      and time == now
+  }
+
+  claim every Bandit<T>.choose_id(left, used, _) returned made {
+    succeeds and made == (result.0, result.1) and identical(left, self) and identical(used, rng)
+  }
+
   @advance(now)
   if @option_to_keep(earlier) is some(id) { return (id, @issue(edit rng, id), :kept) }
   (id, ticket) = @choose_id(edit rng, now)
@@ -542,6 +606,14 @@ spec fn Bandit.is_closed(self, number: Size) -> Bool {
 spec fn Bandit.is_open(self, ticket: Ticket) -> Bool {
   entry = @ledger.history.get(ticket.number) else return false
   entry.stamp == ticket.stamp and not @is_closed(ticket.number)
+}
+
+// A return keeps its option if its ticket was issued and isn't closed, and the option is present.
+spec fn Bandit.keeps_option(self, earlier: Ticket, now: Moment) -> Bool {
+  entry = @ledger.history.get(earlier.number) else return false
+  entry.stamp == earlier.stamp
+    and max(@ledger.now, now) - entry.issued_at < @ledger.policy.close_after
+    and not @has_retired(OptionId { number: entry.option })
 }
 
 // A report is taken if its ticket was issued and isn't closed, unless it's late and those are
