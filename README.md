@@ -57,8 +57,10 @@ If you only hear of successes, as with clicks, count unanswered tickets as failu
 | `retire(id)` | Takes an option out and returns it. Its tickets can still be reported. |
 | `choose(edit rng, now)` | Draws a rate for each option from Beta(1 + successes, 1 + failures), by their faded weights. It returns the `option` that drew the highest, its `id` and a `ticket`, or fails with `NoOptions`. |
 | `choose_id(edit rng, now)` | The same, but returns `(id, ticket)` and doesn't copy the option. |
+| `choose_again(edit rng, earlier, now)` | Chooses for a visitor who has come back with an earlier ticket. It returns what `choose` does, and an `origin` of `:kept` or `:drawn`. See "Return visits". |
+| `choose_id_again(edit rng, earlier, now)` | The same, but returns `(id, ticket, origin)` and doesn't copy the option. |
 | `report(ticket, outcome, now)` | Records `:success` or `:failure`, in place of any earlier report. It returns `:recorded`, `:recorded_late`, `:corrected` or `:repeated`, or fails with `:unknown`, `:expired` or `:closed`. |
-| `advance(now)` | Expires and closes the tickets that are due, as `choose` and `report` also do. |
+| `advance(now)` | Expires and closes the tickets that are due, as choices and reports also do. |
 | `get(id)`, `ids()` | Return an option, and the ids of those that haven't retired. |
 | `id_of(number)` | Returns the id that has this `number`, even a retired option's, or none if the number was never given out. |
 | `save(write_option)` | Returns the bandit as bytes, for you to store, and changes nothing. |
@@ -75,6 +77,29 @@ The last three answer as of the latest time that the bandit was given.
 - **A ticket** can leave the process as text: print it, and read it back with `Ticket.read(text)`. It also fits in your own JSON or Bytes types. Its random stamp catches a ticket from another bandit, or one that a restore forgot, if their generators differed. It isn't a secret, so check who is reporting.
 - **An id** is only for the bandit that gave it, and those restored from its later saves. To store one, keep its `number`. In another, it names a different option or none, so `retire` may take out the wrong one, and `standing` may panic.
 - **A bandit** takes 24 to 48 bytes of memory for each open ticket. After a busy spell, it frees the spare memory once under a quarter as many are open. It keeps a small record for each option that it ever had. A choice takes about 30 ns for each option, and a report takes constant time, apart from the tickets that come due.
+
+## Return visits
+To show a visitor what they saw before, give their earlier ticket to `choose_again`.
+
+```stet
+choice = mirrors.choose_again(edit rng, earlier, steady_time(began))
+if choice.origin == :drawn { Log.line("this visitor may see something new") }
+Console.print("trying {choice.option}, with ticket {choice.ticket}")
+```
+
+The time moves on first, as in any choice.
+
+| The earlier ticket | The answer |
+|-|-|
+| Open, whether pending, settled or expired | Its option, `:kept`. No rates are drawn, so a better option doesn't displace it, and the call takes no longer with more options. |
+| Open, but its option has retired | An ordinary choice, `:drawn`, since a retired option is never chosen. |
+| Closed or unknown | An ordinary choice, `:drawn`. |
+
+An ordinary choice is just what `choose` would give, including its `NoOptions`. It may happen to draw the same option.
+
+- **The new ticket** is like any other, with the next number, its own stamp and its own deadlines. Report this visit's outcome with it. The earlier ticket is left as it was, and still takes its own report or expires.
+- **The next return** can use either ticket while it's open, even after a restore. Store the newest, since it closes last. `close_after` is then how long a visitor can stay away and keep their option.
+- **Kept options aren't spread by how likely each is to be the best,** as drawn ones are. A visitor who keeps coming back stays on a poor option until you retire it. Each of their visits counts as a separate attempt, so a frequent visitor weighs more in that option's record.
 
 ## Restarting
 A save holds the policy, the latest time, the options with their ids and priors, every record, the counts and the open tickets. A restored bandit carries on exactly: the same calls, times and random numbers give the same answers, to the last digit. The generator stays yours, and isn't saved.
@@ -163,14 +188,19 @@ The checksum is against accidents. Someone who can write to your saves can forge
 These hold after any series of calls that return, including restores of any bytes. A save has no closed tickets, so after a restore, what's said of those holds of stand-ins that have the same totals. The proofs are checked for options of type Int or Text. A project that imports the package proves its claims about stored state again, in its own `stet prove`.
 
 **Options**
-- A retired option is never chosen, and never comes back under its id. `choose` fails only if there are no options.
+- A retired option is never chosen, and never comes back under its id. `choose` and `choose_again` fail only if there are no options.
 - A new option has an empty record and the prior that it was given, and keeps that prior until it retires. `ids` lists exactly the options that haven't retired, oldest first.
 - `id_of` gives an id exactly when its option is present or has retired.
 
 **Choices**
-- A choice makes one beta draw for each option, with 1 + its prior + its faded weight, for successes and for failures. No option drew a higher rate than the one that's chosen.
+- An ordinary choice makes one beta draw for each option, with 1 + its prior + its faded weight, for successes and for failures. No option drew a higher rate than the one that's chosen.
 - Those weights are the ones that `standing` gives right after the call, so even the first choice after a quiet spell sees all the fading and every expiry.
 - Your generator is passed to each draw in turn, and then gives the ticket its 32-bit stamp. It's never wound back between those steps, or after them.
+
+**Returns**
+- A return says `:kept` exactly when its earlier ticket is open once the time has moved on, and that ticket's option hasn't retired. It then gives that option, and takes just one number from your generator, for the stamp.
+- Any other return moves the time on, makes one ordinary choice with your generator, and gives that choice.
+- A return that succeeds issues one ticket, which has the next number, and is pending from the latest time. All that's said of tickets and evidence below holds for it too. A return changes no option, and earlier tickets only expire or close when they're due.
 
 **Tickets**
 - Issued tickets equal the pending, settled and expired ones combined, and each of those is the true number of such tickets.
@@ -184,7 +214,7 @@ These hold after any series of calls that return, including restores of any byte
 - Its faded weights are summed from those same tickets and no others, each dated at its issue, and with the policy's half-life. They're read as of the latest time. Where a count is 0, so is its weight. Taking an outcome back never leaves a negative sum.
 
 **Saves and time**
-- `latest_time` is none for a new bandit, and then the latest that `choose`, `report` or `advance` was given.
+- `latest_time` is none for a new bandit, and then the latest that a choice, a return, `report` or `advance` was given.
 - If a save restores, the bandit has the policy, latest time, counts, records and open tickets of the one that was saved, and its options have the same ids, priors and order of drawing. Weights and priors are the same to the last bit.
 - A save with any one byte changed is refused.
 - `restore` never panics, whatever bytes it's given, unless your `read_option` does.
@@ -193,9 +223,10 @@ These hold after any series of calls that return, including restores of any byte
 These are only tested.
 - **The arithmetic of fading** (src/tally.stet). The proofs say which outcomes are put into a sum and taken out, but not that the number that results is right. It's compared with a model that keeps every ticket, at half-lives from a microsecond to years, and with a formula over a million outcomes.
 - **The randomness** (src/sampling.stet). The proofs say what `beta` is asked for, but nothing about its answer, or that it ends. Tests check that the draws follow the beta distribution, that each option is chosen as often as it's likely to be the best, that ties are shared equally, and that stamps differ from one bandit to another.
+- **That a drawn return matches `choose` to the last bit.** It moves the time on twice, and the proofs don't say that the second changes nothing. Tests compare the answer, the generator and the save with those of a twin that calls `choose`.
 - **That a real save is never refused,** and that each option comes back as it was written. A twin that's restored after every call is compared with a bandit that never is, and two saves of the first version are kept in tests/version_1/.
 - **The rest of refusing a save:** which reason is given, saves that are cut short or added to, the memory that forged ones take, and forged weights. A weight is checked on every restore against what its tickets could weigh, with the allowance for rounding that NOTES.md gives.
-- That closed tickets' memory is freed, that a ticket reads back from its text, the failures' messages, and two million open tickets, with the size of their save (test/scale.stet).
+- That closed tickets' memory is freed, that a ticket reads back from its text, the failures' messages, and two million open tickets, with the size of their save, and as many returns (test/scale.stet).
 
 ## What's checked at run time
 It isn't proved that a call never panics, except for the five named above. Each of these panics if it's false.
