@@ -185,7 +185,9 @@ A bad save is refused whole, with one of these. Damage to the first 12 bytes may
 The checksum is against accidents. Someone who can write to your saves can forge evidence, though not a bandit that breaks what's proved below.
 
 ## What's proved
-These hold after any series of calls that return, including restores of any bytes. A save has no closed tickets, so after a restore, what's said of those holds of stand-ins that have the same totals. The proofs are checked for options of type Int or Text. A project that imports the package proves its claims about stored state again, in its own `stet prove`.
+These hold after any series of calls that return. Each proof is checked for options of type Int or Text. A project that imports the package proves its claims about stored state again, in its own `stet prove`.
+
+They hold for a restored bandit too, but only starting from what its save says. An older save undoes later reports and brings back options that you've since retired, and a forged one can invent tickets and evidence. For closed tickets, a save has only totals, which are taken on trust if they add up.
 
 **Options**
 - A retired option is never chosen, and never comes back under its id. `choose` and `choose_again` fail only if there are no options.
@@ -193,7 +195,7 @@ These hold after any series of calls that return, including restores of any byte
 - `id_of` gives an id exactly when its option is present or has retired.
 
 **Choices**
-- An ordinary choice makes one beta draw for each option, with 1 + its prior + its faded weight, for successes and for failures. No option drew a higher rate than the one that's chosen.
+- An ordinary choice draws one rate for each option, by asking for Beta(1 + successes, 1 + failures), where each is the prior plus the faded weight. No option drew a higher rate than the one that's chosen.
 - Those weights are the ones that `standing` gives right after the call, so even the first choice after a quiet spell sees all the fading and every expiry.
 - Your generator is passed to each draw in turn, and then gives the ticket its 32-bit stamp. It's never wound back between those steps, or after them.
 
@@ -211,20 +213,20 @@ These hold after any series of calls that return, including restores of any byte
 
 **Evidence**
 - An option's counts of successes and failures are exactly what its tickets give: nothing for a pending one, the latest report for a settled one, and what the policy says for an expired one. So no ticket counts twice, and a correction replaces the earlier report.
-- Its faded weights are summed from those same tickets and no others, each dated at its issue, and with the policy's half-life. They're read as of the latest time. Where a count is 0, so is its weight. Taking an outcome back never leaves a negative sum.
+- Its faded weights come from those same tickets, each dated at its issue, and fade by the policy's half-life up to the latest time. It's proved that the arithmetic is given just those outcomes and times, that a count of 0 weighs 0, and that a correction never leaves a negative weight. That a weight is otherwise right is only tested.
 
 **Saves and time**
 - `latest_time` is none for a new bandit, and then the latest that a choice, a return, `report` or `advance` was given.
-- If a save restores, the bandit has the policy, latest time, counts, records and open tickets of the one that was saved, and its options have the same ids, priors and order of drawing. Weights and priors are the same to the last bit.
+- If a save restores, the bandit has the policy, latest time, counts, records and open tickets of the one that was saved, and its options have the same ids, priors and order of drawing. Weights and priors are the same to the last bit. That each id gets its own option's value back is only tested.
 - A save with any one byte changed is refused.
 - `restore` never panics, whatever bytes it's given, unless your `read_option` does.
 
 ## Where the proofs stop
 These are only tested.
-- **The arithmetic of fading** (src/tally.stet). The proofs say which outcomes are put into a sum and taken out, but not that the number that results is right. It's compared with a model that keeps every ticket, at half-lives from a microsecond to years, and with a formula over a million outcomes.
+- **The arithmetic of fading** (src/tally.stet): that an outcome adds its weight, that this halves on time, and that a correction takes it away. Weights are compared with a model that keeps every ticket, at half-lives from a microsecond to years, and with a formula over a million outcomes.
 - **The randomness** (src/sampling.stet). The proofs say what `beta` is asked for, but nothing about its answer, or that it ends. Tests check that the draws follow the beta distribution, that each option is chosen as often as it's likely to be the best, that ties are shared equally, and that stamps differ from one bandit to another.
 - **That a drawn return matches `choose` to the last bit.** It moves the time on twice, and the proofs don't say that the second changes nothing. Tests compare the answer, the generator and the save with those of a twin that calls `choose`.
-- **That a real save is never refused,** and that each option comes back as it was written. A twin that's restored after every call is compared with a bandit that never is, and two saves of the first version are kept in tests/version_1/.
+- **That a real save is never refused.** A twin that's restored after every call is compared with a bandit that never is, and two saves of the first version are kept in tests/version_1/.
 - **The rest of refusing a save:** which reason is given, saves that are cut short or added to, the memory that forged ones take, and forged weights. A weight is checked on every restore against what its tickets could weigh, with the allowance for rounding that NOTES.md gives.
 - That closed tickets' memory is freed, that a ticket reads back from its text, the failures' messages, and two million open tickets, with the size of their save, and as many returns (test/scale.stet).
 
