@@ -1,8 +1,7 @@
 # Notes
 
 ## Open questions
-Each says what the package does today.
-- **Should a return keep an option that has retired?** The ticket for returns says that an open ticket's option is kept, with no exception, but SPEC.md and rule 2 say that a retired option is never chosen. Rule 2 wins: that return is an ordinary choice, which says that it was drawn, or fails if no options are left. That's so even if the same value has been added again, since it's a new option.
+None.
 
 ## Rules that must always hold
 1. An attempt that I'm still waiting on never counts as a failure, or as anything else.
@@ -25,7 +24,7 @@ Each says what the package does today.
 - An outcome is as old as its ticket, so a late report or a correction doesn't make old evidence fresh.
 - A deadline belongs to what follows it: at exactly `expire_after` a ticket has expired, and at exactly `close_after` it's closed.
 - A call that's refused still moves the bandit's time on, so other tickets may expire in it.
-- Adding the same value twice makes two options. A retired value that's added again is a new option, with an empty record.
+- Adding the same value twice makes two options. A retired value that's added again is a new option, with an empty record, so a return with the retired one's ticket is an ordinary choice.
 - Of the options that tie for the highest rate, each is equally likely to be chosen. A rate has about 16 digits, so options whose rates differ by less than that share the choices as equals.
 - A faded weight is a running sum, so its rounding error follows the largest that the sum has been, and corrections don't take that error away. After a correction, outcomes that are over 52 half-lives older than the corrected one may weigh 0, though they're still counted.
 - No option is read from a save until all the rest of it has been found sound. Reading stops at the first option that can't be read, which needn't be the one with the lowest number.
