@@ -7,6 +7,14 @@ Add it to a project with `stet add PATH_TO_THIS_FOLDER local/bandit`.
 import local/bandit { Bandit, Policy }
 import random
 
+const policy = Policy {
+  expire_after: 10m,
+  unanswered: :ignored,
+  late_reports: :accepted,
+  close_after: 1h,
+  half_life: 24h,
+}
+
 // Unlike the wall clock, this can't be set to a wrong time. But it starts from zero in each run, so
 // a bandit that's saved needs the clock under "Restarting".
 fn steady_time(began: MonotonicTime) -> Moment { Moment.epoch() + (Clock.monotonic() - began) }
@@ -14,14 +22,7 @@ fn steady_time(began: MonotonicTime) -> Moment { Moment.epoch() + (Clock.monoton
 fn main() {
   began = Clock.monotonic()
   var rng = random.new(Random.bytes(8).load_le64(0))
-  var mirrors = Bandit<Text>.new(Policy {
-    expire_after: 10m,
-    unanswered: :ignored,
-    late_reports: :accepted,
-    close_after: 1h,
-    half_life: 24h,
-  })
-
+  var mirrors = Bandit<Text>.new(policy)
   _ = mirrors.add("north")
   _ = mirrors.add("south")
 
@@ -35,7 +36,7 @@ fn main() {
 }
 ```
 
-demo/main.stet is a longer program, in which a newsletter follows its best subject line as tastes change. Run it with `stet run demo/main.stet`.
+This program is demo/mirrors.stet. demo/main.stet is a longer one, in which a newsletter follows its best subject line as tastes change. Run it with `stet run demo/main.stet`.
 
 ## The policy
 Every field has to be declared. Times run from a ticket's issue, and `0s < expire_after <= close_after`.
