@@ -1,4 +1,5 @@
 import system { FakeLog, FakeStdout }
+import ./helpers { Outage }
 
 // Returns the percentage of a day's mails that had a subject.
 fn percent(printed: Str, day: Int, subject: Str) -> Int {
@@ -18,4 +19,8 @@ test "the newsletter follows the best subject as it changes" {
   expect percent(printed, 8, "Tips") >= 90
   expect percent(printed, 12, "Quiz") >= 90
   expect printed.cut_text("Quiz joins.").1 is some(rest) and not rest.contains("Sale")
+}
+
+test "the policy moves away from a silent option" (outage: Outage) {
+  expect outage.is_escaped_by(policy)
 }

@@ -1,6 +1,7 @@
 import bandit { Counts }
 import sim
 import system { FakeDisk, FakeEnv, FakeLog, FakeStdout }
+import ./helpers { Outage }
 
 const readme: Str = embed "../README.md"
 const source: Str = embed "restart.stet"
@@ -35,6 +36,10 @@ test "a save that's refused isn't written over" {
   io.save("mirrors.save", "a shopping list")
   code = with Console = FakeStdout.new(), Env = FakeEnv.new(), Log = FakeLog.new() { main() }
   expect code == 1 and io.read("mirrors.save") == "a shopping list".bytes
+}
+
+test "the policy moves away from a silent option" (outage: Outage) {
+  expect outage.is_escaped_by(policy)
 }
 
 test "the README shows this program" {
