@@ -8,8 +8,9 @@ import local/bandit { Bandit, Policy }
 import random
 
 const policy = Policy {
+  // A mirror that's down reports nothing, so silence has to count as a failure.
   expire_after: 10m,
-  unanswered: :ignored,
+  unanswered: :counted_as(:failure),
   late_reports: :accepted,
   close_after: 1h,
   half_life: 24h,
@@ -49,7 +50,7 @@ Every field has to be declared. Times run from a ticket's issue, and `0s < expir
 | `close_after` | When a ticket is closed. Its memory is freed, it takes no more reports, and what it counted as stands. |
 | `half_life` | How long it takes an outcome's weight to halve, or `none` if evidence never fades. Make it well over the usual delay, or outcomes will have faded when they arrive. |
 
-If you only hear of successes, as with clicks, count unanswered tickets as failures, or every option will seem to succeed every time. Failures then take `expire_after` to show, which flatters what was chosen lately, so keep it short and accept late reports.
+Ignoring unanswered tickets is only safe where silence says nothing about the option. Otherwise count them as failures. If you don't, a mirror that stops answering keeps its good record, and can keep its traffic for weeks. And if you only hear of successes, as with clicks, every option will seem to succeed every time. Those failures take `expire_after` to show, which flatters what was chosen lately, so keep it short and accept late reports.
 
 ## The calls
 | Call | What it does |

@@ -2,8 +2,9 @@ import bandit { Bandit, Policy }
 import random
 
 const policy = Policy {
+  // A mirror that's down reports nothing, so silence has to count as a failure.
   expire_after: 10m,
-  unanswered: :ignored,
+  unanswered: :counted_as(:failure),
   late_reports: :accepted,
   close_after: 1h,
   half_life: 24h,
