@@ -1,0 +1,59 @@
+// A refused report changes nothing, though it's judged at the later of its time and the bandit's.
+
+import bandit { Bandit, Counts, NoOptions, Policy, Ticket }
+import random
+import ./helpers { save_texts, start }
+
+const policy = Policy {
+  expire_after: 10m,
+  unanswered: :counted_as(:failure),
+  late_reports: :accepted,
+  close_after: 60m,
+  half_life: 30m,
+}
+
+test "a refused report that's dated a year ahead leaves the evidence and the tickets alone" {
+  var options = Bandit<Text>.new(policy), rng = random.new(1)
+  a = options.add("A")
+  options.report(options.choose(edit rng, start).ticket, :success, start + 1m)
+  ticket = options.choose(edit rng, start + 30m).ticket
+  save = save_texts(options)
+
+  wrong_time = start + 525_600m
+  if each(true, false) {
+    expect options.report(Ticket { ..ticket, number: 99 }, :success, wrong_time) fails :unknown
+  } else {
+    expect options.report(ticket, :success, wrong_time) fails :closed
+  }
+
+  expect options.latest_time() == start + 30m and save_texts(options) == save
+  expect options.counts() == Counts { issued: 2, pending: 1, settled: 1 }
+  expect options.standing(a).faded.successes == 0.5
+
+  expect options.report(ticket, :success, start + 31m) == :recorded
+  expect options.latest_time() == start + 31m
+  expect options.counts() == Counts { issued: 2, settled: 2 }
+}
+
+test "a report is judged at the later of its own time and the bandit's" {
+  var options = Bandit<Text>.new(Policy { ..policy, late_reports: :refused }), rng = random.new(1)
+  _ = options.add("A")
+  ticket = options.choose(edit rng, start).ticket
+  other_stamp = Ticket { ..ticket, stamp: ticket.stamp ^ 1 }
+  expect options.report(ticket, :success, start + 10m) fails :expired
+  expect options.report(other_stamp, :success, start + 59m) fails :unknown
+  expect options.report(other_stamp, :success, start + 60m) fails :closed
+  expect options.latest_time() == start and options.status(ticket) == :pending
+
+  options.advance(start + 10m)
+  expect options.counts() == Counts { issued: 1, expired: 1 }
+  expect options.report(ticket, :success, start + 5m) fails :expired
+}
+
+test "a refused report gives a new bandit no time, but a choice that fails does" {
+  var options = Bandit<Text>.new(policy), rng = random.new(1)
+  expect options.report(Ticket { number: 0, stamp: 0 }, :success, start + 5m) fails :unknown
+  expect options.latest_time() is none
+  expect options.choose(edit rng, start + 5m) fails NoOptions {}
+  expect options.latest_time() == start + 5m
+}
