@@ -302,7 +302,8 @@ pub fn Bandit.choose_id_again(
 pub fn Bandit.report(edit self, ticket: Ticket, outcome: Outcome, now: Moment) -> ignorable Effect
     fails Refusal {
   claim succeeds == (old self).takes_report(ticket, now)
-  claim @has_aged(old self, now, except: if succeeds { some(ticket.number) } else { none })
+  claim if fails { identical(self, old self) }
+  claim if succeeds { @has_aged(old self, now, except: ticket.number) }
   claim @counts().issued == (old self).counts().issued
   claim if succeeds {
     @ledger.history[ticket.number]
@@ -318,8 +319,10 @@ pub fn Bandit.report(edit self, ticket: Ticket, outcome: Outcome, now: Moment) -
     }
   }
 
-  claim (fails :closed) == @is_closed(ticket.number)
-  claim (fails :unknown) == (not @is_closed(ticket.number) and not @is_open(ticket))
+  spec is_too_old = (old self).is_closed(ticket.number, now)
+
+  claim (fails :closed) == is_too_old
+  claim (fails :unknown) == (not is_too_old and not (old self).is_open(ticket, now))
 
   // Tickets come back from outside, so this has to hold whatever is in one.
   claim never panics
@@ -344,7 +347,7 @@ pub fn Bandit.latest_time(self) -> Moment? { @ledger.latest_time() }
 pub fn Bandit.status(self, ticket: Ticket) -> Status? {
   claim if result is some(found) { found == @ledger.history[ticket.number].status }
   claim if @takes_report(ticket, @ledger.now) { result is not none }
-  claim (result is not none) == @is_open(ticket)
+  claim (result is not none) == @is_open(ticket, @ledger.now)
   claim never panics
 
   // A ticket never looks pending after its deadline, or expired before it.
@@ -597,15 +600,17 @@ spec fn Bandit.has_just_issued(self, id: OptionId, ticket: Ticket) -> Bool {
       == Entry { option: id.number, stamp: ticket.stamp, issued_at: @ledger.now, status: :pending }
 }
 
-// Whether a ticket with this number was issued, and is now too old to be open.
-spec fn Bandit.is_closed(self, number: Size) -> Bool {
-  number < @ledger.history.size and @ledger.age_of(number) >= @ledger.policy.close_after
+// Whether a ticket with this number was issued, and is too old to be open at this time or at the
+// bandit's own.
+spec fn Bandit.is_closed(self, number: Size, now: Moment) -> Bool {
+  entry = @ledger.history.get(number) else return false
+  max(@ledger.now, now) - entry.issued_at >= @ledger.policy.close_after
 }
 
 // Whether this very ticket was issued, and isn't closed.
-spec fn Bandit.is_open(self, ticket: Ticket) -> Bool {
+spec fn Bandit.is_open(self, ticket: Ticket, now: Moment) -> Bool {
   entry = @ledger.history.get(ticket.number) else return false
-  entry.stamp == ticket.stamp and not @is_closed(ticket.number)
+  entry.stamp == ticket.stamp and not @is_closed(ticket.number, now)
 }
 
 // A return keeps its option if its ticket was issued and isn't closed, and the option is present.

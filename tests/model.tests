@@ -39,9 +39,12 @@ fn Model.status(self, attempt: Attempt) -> Status {
 
 fn Model.is_closed(self, attempt: Attempt) -> Bool { @time >= attempt.time + @rules.close_after }
 
-fn Model.report(edit self, number: Int, outcome: Outcome) -> Effect fails Refusal {
+fn Model.report(edit self, ticket: Ticket, outcome: Outcome) -> Effect fails Refusal {
+  number = ticket.number
+  if number >= @attempts.size { fail :unknown }
   status = @status(@attempts[number])
   if @is_closed(@attempts[number]) { fail :closed }
+  if ticket != @attempts[number].ticket { fail :unknown }
   if status == :expired and @rules.late_reports == :refused { fail :expired }
   @attempts[number].last_report = outcome
   if status == :pending { return :recorded }
@@ -102,6 +105,7 @@ type Step =
   | choose(Jump)
   | come_back(u8, Stamp, Jump)
   | report(u8, Outcome, Jump)
+  | report_unissued(u8, Jump)
   | advance(Jump)
   | restart
 
@@ -159,11 +163,14 @@ fn compare(rules: Rules, steps: [Step]) {
         }
       }
       :report(pick, outcome, jump) => if not model.attempts.is_empty() {
-        now = model.read_clock(jump)
-        number = picked(model.attempts.size, pick)
-        ticket = model.attempts[number].ticket
-        answer = (Answer.done(real.report(ticket, outcome, now))) catch why { :refused(why) }
-        expect answer == ((Answer.done(model.report(number, outcome))) catch why { :refused(why) })
+        ticket = model.attempts[picked(model.attempts.size, pick)].ticket
+        model.compare_report(edit real, ticket, outcome, jump)
+      }
+      :report_unissued(pick, jump) => {
+        // This has an issued ticket's number and another stamp, or else the next number.
+        number = picked(model.attempts.size + 1, pick)
+        stamp = ~(model.attempts.get(number)?.ticket.stamp else 0)
+        model.compare_report(edit real, Ticket { number, stamp }, :success, jump)
       }
       :advance(jump) => real.advance(model.read_clock(jump))
       :restart => {
@@ -178,6 +185,21 @@ fn compare(rules: Rules, steps: [Step]) {
 }
 
 type Answer = done(Effect) | refused(Refusal)
+
+// A report is judged by a model whose time has moved on, which is kept only if the report is taken.
+fn Model.compare_report(
+  edit self,
+  edit real: Bandit<Int>,
+  ticket: Ticket,
+  outcome: Outcome,
+  jump: Jump,
+) {
+  var later = copy self
+  now = later.read_clock(jump)
+  answer = (Answer.done(real.report(ticket, outcome, now))) catch why { :refused(why) }
+  expect answer == ((Answer.done(later.report(ticket, outcome))) catch why { :refused(why) })
+  if answer is :done(_) { self = later }
+}
 
 fn picked(size: Int, pick: u8) -> Int { size - 1 - Int(pick) % size }
 
@@ -204,13 +226,14 @@ test "it agrees with the model over a long and busy run, under each kind of poli
   steps = List.filled_by(400, _ => {
     jump = if rng.chance(0.2) { rng.between(-1, 2) } else { 0 }
     outcome: Outcome = if rng.chance(0.5) { :success } else { :failure }
-    match rng.below(40) {
+    match rng.below(42) {
       0 | 1 => Step.add
       2 => Step.retire(u8(rng.below(4)))
       3..=15 => Step.choose(jump)
       30..=32 => Step.restart
       33..=38 => Step.come_back(u8(rng.below(40)), :as_issued, jump)
       39 => Step.come_back(u8(rng.below(4)), :altered, jump)
+      40 | 41 => Step.report_unissued(u8(rng.below(25)), rng.between(-2, 4))
       else => Step.report(u8(rng.below(25)), outcome, jump)
     }
   })
