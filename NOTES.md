@@ -18,12 +18,12 @@ None.
 12. A visitor who returns with an open ticket gets its option again, unless that has retired. Any other return is exactly an ordinary choice.
 13. A return leaves the earlier ticket as the passing of time alone would.
 14. A return's ticket is counted, and its outcome weighed, just like any other's.
+15. A report that's refused leaves the bandit exactly as it was.
 
 ## Other rules
 - Of two reports, the one that's given last wins. An application whose queue can reorder or redeliver them has to drop the stale ones, or a redelivered report will undo its correction.
 - An outcome is as old as its ticket, so a late report or a correction doesn't make old evidence fresh.
 - A deadline belongs to what follows it: at exactly `expire_after` a ticket has expired, and at exactly `close_after` it's closed.
-- A call that's refused still moves the bandit's time on, so other tickets may expire in it.
 - Adding the same value twice makes two options. A retired value that's added again is a new option, with an empty record, so a return with the retired one's ticket is an ordinary choice.
 - Of the options that tie for the highest rate, each is equally likely to be chosen. A rate has about 16 digits, so options whose rates differ by less than that share the choices as equals.
 - A faded weight is a running sum, so its rounding error follows the largest that the sum has been, and corrections don't take that error away. After a correction, outcomes that are over 52 half-lives older than the corrected one may weigh 0, though they're still counted.

@@ -61,20 +61,21 @@ Ignoring unanswered tickets is only safe where silence says nothing about the op
 | `choose_id(edit rng, now)` | The same, but returns `(id, ticket)` and doesn't copy the option. |
 | `choose_again(edit rng, earlier, now)` | Chooses for a visitor who has come back with an earlier ticket. It returns what `choose` does, and an `origin` of `:kept` or `:drawn`. See "Return visits". |
 | `choose_id_again(edit rng, earlier, now)` | The same, but returns `(id, ticket, origin)` and doesn't copy the option. |
-| `report(ticket, outcome, now)` | Records `:success` or `:failure`, in place of any earlier report. It returns `:recorded`, `:recorded_late`, `:corrected` or `:repeated`, or fails with `:unknown`, `:expired` or `:closed`. |
-| `advance(now)` | Expires and closes the tickets that are due, as choices and reports also do. |
+| `report(ticket, outcome, now)` | Records `:success` or `:failure`, in place of any earlier report. It returns `:recorded`, `:recorded_late`, `:corrected` or `:repeated`, or fails with `:unknown`, `:expired` or `:closed`, and then changes nothing. |
+| `advance(now)` | Expires and closes the tickets that are due, as choices also do, and reports that are taken. |
 | `get(id)`, `ids()` | Return an option, and the ids of those that haven't retired. |
 | `id_of(number)` | Returns the id that has this `number`, even a retired option's, or none if the number was never given out. |
 | `save(write_option)` | Returns the bandit as bytes, for you to store, and changes nothing. |
 | `Bandit<T>.restore(save, read_option)` | Returns the bandit that was saved, or fails with a `BadSave`. |
-| `latest_time()` | Returns the latest time that the bandit was given, or none if it hasn't been given one. |
+| `latest_time()` | Returns the latest time that the bandit was given, or none if it hasn't been given one. A refused report's time doesn't count. |
 | `status(ticket)` | Returns `:pending`, `:settled(outcome)` or `:expired`, or none if the ticket is closed or unknown. |
 | `counts()` | Returns how many tickets were `issued`, and are `pending`, `settled` and `expired`. |
 | `standing(id)` | Returns an option's `successes` and `failures`, and their `faded` weights. |
 
-The last three answer as of the latest time that the bandit was given.
+The last three answer as of that latest time.
 
-- **The time** never goes back for a bandit. One time that's far in the future, even in a refused call, closes every ticket, and then nothing expires, fades or is freed until your clock catches up. A save keeps that time too. So use a steady clock, as the examples do, and never a time that came with a report.
+- **The time** never goes back for a bandit. A report is judged at the later of its own time and the bandit's, and leaves the time alone if it's refused. So a ticket whose report was refused as expired or closed can still be pending, until another call moves the time.
+- **A wrong time** in any other call can't be told from a quiet spell, so it counts. That includes a report that's taken, and a choice that fails with `NoOptions`. One that's far in the future fades the evidence away and closes every ticket, and then nothing expires, fades or is freed until your clock catches up. A save keeps that time too. So use a steady clock, as the examples do, and never a time that came with a report.
 - **The prior** is optional. Without one, a new option might have any rate, so where rates are low it gets most of the choices until its first outcomes arrive. `Evidence { successes: 1.0, failures: 50.0 }` says to expect about 4%. A prior doesn't fade.
 - **A ticket** can leave the process as text: print it, and read it back with `Ticket.read(text)`. It also fits in your own JSON or Bytes types. Its random stamp catches a ticket from another bandit, or one that a restore forgot, if their generators differed. It isn't a secret, so check who is reporting.
 - **An id** is only for the bandit that gave it, and those restored from its later saves. To store one, keep its `number`. In another, it names a different option or none, so `retire` may take out the wrong one, and `standing` may panic.
@@ -170,7 +171,7 @@ fn main() {
 ```
 
 - **Options** can be of any type. `write_option` returns an option's bytes, and `read_option` turns them back, or returns none. A retired option isn't written, though its record and its tickets are.
-- **Downtime** counts like any quiet spell. Restoring doesn't move the time, and the next call that has a time does. So your clock has to carry on from run to run. One that starts from zero would stall the bandit until it caught up. The example trusts the wall clock not to be far ahead when a run starts.
+- **Downtime** counts like any quiet spell. Restoring doesn't move the time, and the next choice, `advance` or report that's taken does. So your clock has to carry on from run to run. One that starts from zero would stall the bandit until it caught up. The example trusts the wall clock not to be far ahead when a run starts.
 - **A restore goes back to the save.** All that happened afterwards is forgotten, including reports and retirements, so an option that you retired since can be chosen again. An option that you added since is gone, and its number will go to the next that's added, so drop its id.
 - **A ticket that was issued after the save** is refused, even once its number is used again, but only if the random numbers differ. If you repeat them, it's taken for the new ticket with its number. So seed each run afresh.
 - **The size** is about 21 bytes for each open ticket, and nothing for a closed one. Each option that the bandit ever had adds a small record. Two million open tickets take 42 MB, and well under a second to save and restore.
@@ -208,9 +209,10 @@ They hold for a restored bandit too, but only starting from what its save says. 
 
 **Tickets**
 - Issued tickets equal the pending, settled and expired ones combined, and each of those is the true number of such tickets.
-- A ticket changes only by its own report, or by expiring, which happens in the first call whose time reaches its deadline.
+- A ticket changes only by its own report, or by expiring, which happens in the first call that moves the bandit's time up to its deadline.
 - `status` gives a ticket's true status, and gives none exactly when the ticket is closed or no ticket with its number and stamp was issued.
-- A report is taken exactly when its ticket was issued and isn't closed, unless it's late and the policy refuses that. Its result, or its reason for a refusal, is the true one, except that any ticket with a closed ticket's number is refused as `:closed`, whatever its stamp.
+- A report is taken exactly when its ticket was issued and isn't closed, unless it's late and the policy refuses that. That's judged at the later of its time and the bandit's. Its result, or its reason for a refusal, is the true one, except that any ticket with a closed ticket's number is refused as `:closed`, whatever its stamp.
+- A refused report leaves the bandit exactly as it was, including its latest time.
 - `report`, `advance`, `status` and `Ticket.read` never panic, whatever ticket, text or time they're given.
 
 **Evidence**
@@ -218,7 +220,7 @@ They hold for a restored bandit too, but only starting from what its save says. 
 - Its faded weights come from those same tickets, each dated at its issue, and fade by the policy's half-life up to the latest time. It's proved that the arithmetic is given just those outcomes and times, that a count of 0 weighs 0, and that a correction never leaves a negative weight. That a weight is otherwise right is only tested.
 
 **Saves and time**
-- `latest_time` is none for a new bandit, and then the latest that a choice, a return, `report` or `advance` was given.
+- `latest_time` is none for a new bandit, and then the latest that a choice, a return, `advance` or a report that's taken was given.
 - If a save restores, the bandit has the policy, latest time, counts, records and open tickets of the one that was saved, and its options have the same ids, priors and order of drawing. Weights and priors are the same to the last bit. That each id gets its own option's value back is only tested.
 - A save with any one byte changed is refused.
 - `restore` never panics, whatever bytes it's given, unless your `read_option` does.

@@ -298,7 +298,8 @@ pub fn Bandit.choose_id_again(
   (id, ticket, :drawn)
 }
 
-// Records how a ticket's attempt went. A second report for a ticket replaces the first.
+// Records how a ticket's attempt went. A second report for a ticket replaces the first. A
+// report that's refused changes nothing, not even the time.
 pub fn Bandit.report(edit self, ticket: Ticket, outcome: Outcome, now: Moment) -> ignorable Effect
     fails Refusal {
   claim succeeds == (old self).takes_report(ticket, now)
@@ -327,12 +328,12 @@ pub fn Bandit.report(edit self, ticket: Ticket, outcome: Outcome, now: Moment) -
   // Tickets come back from outside, so this has to hold whatever is in one.
   claim never panics
 
-  @advance(now)
-  @ledger.report(ticket, outcome)
+  @ledger.report(ticket, outcome, now)
 }
 
-// Moves the bandit's time on, and expires and closes the tickets that are due. Choices and
-// reports do this too, so it's only needed to bring `status`, `counts` and `standing` up to date.
+// Moves the bandit's time on, and expires and closes the tickets that are due. Choices do this
+// too, as do reports that are taken, so it's only needed to bring `status`, `counts` and `standing`
+// up to date.
 pub fn Bandit.advance(edit self, now: Moment) {
   claim @has_aged(old self, now, except: none) and @counts().issued == (old self).counts().issued
   claim never panics
@@ -340,7 +341,8 @@ pub fn Bandit.advance(edit self, now: Moment) {
   @ledger.advance(now)
 }
 
-// Returns the latest time that the bandit was given, or none if it hasn't been given one.
+// Returns the latest time that the bandit was given, or none if it hasn't been given one. A refused
+// report's time doesn't count.
 pub fn Bandit.latest_time(self) -> Moment? { @ledger.latest_time() }
 
 // Returns none for a ticket that's closed, or that this bandit didn't issue.

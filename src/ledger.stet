@@ -134,25 +134,43 @@ pub fn Ledger.status(self, ticket: Ticket) -> Status? { @open[try @position(tick
 // Returns the number of a ticket's option, or none if the ticket is closed or unknown.
 pub fn Ledger.option_of(self, ticket: Ticket) -> Size? { @open[try @position(ticket)].option }
 
-pub fn Ledger.report(edit self, ticket: Ticket, outcome: Outcome) -> Effect fails Refusal {
+// Moves the time on only for a report that's taken, since a refused one may have any time at all.
+pub fn Ledger.report(edit self, ticket: Ticket, outcome: Outcome, now: Moment) -> Effect
+    fails Refusal {
   claim if fails { identical(self, old self) }
   claim if succeeds {
-    @history == (old @history).with_item_at(ticket.number, Entry {
-      ..old @history[ticket.number],
-      status: :settled(outcome),
-    })
+    @history.size == old @history.size and every number, entry in old @history {
+      @history[number]
+        == if number == ticket.number {
+          Entry { ..entry, status: :settled(outcome) }
+        } else {
+          aged(entry, @now, @policy)
+        }
+    }
   }
 
-  if ticket.number < @closed_count() { fail :closed }
-  position = @position(ticket) else fail :unknown
+  if @refusal(ticket, now) is some(reason) { fail reason }
+  @advance(now)
+  position = ticket.number - @closed_count()
   effect: Effect = match @open[position].status {
     :pending => :recorded
     :settled(earlier) => if earlier == outcome { :repeated } else { :corrected }
-    :expired => if @policy.late_reports == :accepted { :recorded_late } else { fail :expired }
+    :expired => :recorded_late
   }
 
   @set_status(position, :settled(outcome))
   effect
+}
+
+// Returns why a report would be refused once the time had moved on, or none if it would be taken.
+fn Ledger.refusal(self, ticket: Ticket, now: Moment) -> Refusal? {
+  if ticket.number < @closed_count() { return :closed }
+  entry = @open.get(ticket.number - @closed_count()) else return :unknown
+  age = max(@now, now) - entry.issued_at
+  if age >= @policy.close_after { return :closed }
+  if entry.stamp != ticket.stamp { return :unknown }
+  is_late = entry.status is not :settled(_) and age >= @policy.expire_after
+  if is_late and @policy.late_reports == :refused { :expired } else { none }
 }
 
 // Moves the time on, and expires and closes the tickets that are due. An earlier time changes

@@ -29,17 +29,17 @@ test "a pending ticket counts as nothing" {
 
 test "a report that's repeated counts once" {
   var (ledger, ticket) = with_ticket(hourly)
-  expect ledger.report(ticket, :success) == :recorded
-  expect ledger.report(ticket, :success) == :repeated
+  expect ledger.report(ticket, :success, ledger.now) == :recorded
+  expect ledger.report(ticket, :success, ledger.now) == :repeated
   expect ledger.counts == Counts { issued: 1, settled: 1 }
   expect ledger.successes_and_failures() == (1, 0)
 }
 
 test "a correction replaces the earlier report, and is as old as its ticket" {
   var (ledger, ticket) = with_ticket(hourly)
-  _ = ledger.report(ticket, :success)
+  _ = ledger.report(ticket, :success, ledger.now)
   ledger.advance(start + 2h)
-  expect ledger.report(ticket, :failure) == :corrected
+  expect ledger.report(ticket, :failure, ledger.now) == :corrected
   expect ledger.status(ticket) == :settled(:failure)
   expect ledger.counts == Counts { issued: 1, settled: 1 }
   expect ledger.successes_and_failures() == (0, 1)
@@ -50,7 +50,7 @@ test "a ticket that wasn't issued is refused" {
   var (ledger, ticket) = with_ticket(hourly)
   other = each(Ticket { ..ticket, number: 1 }, Ticket { ..ticket, stamp: 8 })
   expect ledger.status(other) is none
-  expect ledger.report(other, :success) fails :unknown
+  expect ledger.report(other, :success, ledger.now) fails :unknown
   expect ledger.counts == Counts { issued: 1, pending: 1 }
 }
 
@@ -79,7 +79,7 @@ test "a ticket counts as nothing until its deadline, and then as the policy says
 
 test "a ticket that was answered doesn't expire" {
   var (ledger, ticket) = with_ticket(strict)
-  _ = ledger.report(ticket, :success)
+  _ = ledger.report(ticket, :success, ledger.now)
   ledger.advance(start + 3h)
   expect ledger.status(ticket) == :settled(:success) and ledger.successes_and_failures() == (1, 0)
 }
@@ -88,7 +88,7 @@ test "a late report replaces what the expiry counted as" {
   var (ledger, ticket) = with_ticket(strict)
   ledger.advance(start + 3h)
   (outcome, expected) = each((Outcome.success, (1, 0)), (Outcome.failure, (0, 1)))
-  expect ledger.report(ticket, outcome) == :recorded_late
+  expect ledger.report(ticket, outcome, ledger.now) == :recorded_late
   expect ledger.successes_and_failures() == expected
   expect ledger.counts == Counts { issued: 1, settled: 1 }
 }
@@ -96,10 +96,10 @@ test "a late report replaces what the expiry counted as" {
 test "a policy that refuses late reports still takes corrections" {
   var (ledger, answered) = with_ticket(Policy { ..strict, late_reports: :refused })
   unanswered = ledger.issue(0, 8)
-  _ = ledger.report(answered, :success)
+  _ = ledger.report(answered, :success, ledger.now)
   ledger.advance(start + 3h)
-  expect ledger.report(unanswered, :success) fails :expired
-  expect ledger.report(answered, :failure) == :corrected
+  expect ledger.report(unanswered, :success, ledger.now) fails :expired
+  expect ledger.report(answered, :failure, ledger.now) == :corrected
   expect ledger.counts == Counts { issued: 2, settled: 1, expired: 1 }
   expect ledger.successes_and_failures() == (0, 2)
 }
@@ -108,10 +108,10 @@ test "a closed ticket takes no more reports, and still counts" {
   var (ledger, ticket) = with_ticket(hourly)
   ledger.advance(start + 5h - 1us)
   younger = ledger.issue(0, 8)
-  expect ledger.report(ticket, :success) == :recorded_late
+  expect ledger.report(ticket, :success, ledger.now) == :recorded_late
   ledger.advance(start + 5h)
   expect ledger.status(ticket) is none and ledger.status(younger) == :pending
-  expect ledger.report(ticket, :failure) fails :closed
+  expect ledger.report(ticket, :failure, ledger.now) fails :closed
   expect ledger.counts == Counts { issued: 2, pending: 1, settled: 1 }
   expect ledger.successes_and_failures() == (1, 0)
 }
@@ -143,7 +143,9 @@ fn busy(policy: Policy) -> Ledger {
     ledger.advance(start + time)
     for option in options {
       for outcome in Outcome.all {
-        _ = ledger.report(ledger.issue(option, 7), outcome) catch _ { panic("the ticket is new") }
+        _ = ledger.report(ledger.issue(option, 7), outcome, ledger.now) catch _ {
+          panic("the ticket is new")
+        }
       }
 
       _ = ledger.issue(option, 8)

@@ -13,11 +13,11 @@ test "there's no latest time until one is given, and any time counts" {
   expect colors.latest_time() == time
 }
 
-test "a refused call moves the latest time on, and a stale one leaves it" {
+test "a failed choice moves the latest time on, and a refused report or a stale call leaves it" {
   var colors = Bandit<Text>.new(hourly), rng = random.new(1)
   expect colors.choose(edit rng, start + 1m) fails NoOptions {}
   expect colors.latest_time() == start + 1m
   expect colors.report(Ticket { number: 0, stamp: 0 }, :success, start + 2m) fails :unknown
   colors.advance(start)
-  expect colors.latest_time() == start + 2m
+  expect colors.latest_time() == start + 1m
 }

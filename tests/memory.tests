@@ -22,8 +22,8 @@ test "a burst's memory is freed when its tickets close" {
 type Burst = Int where 0 <= it <= 600
 type Minutes = Int where 0 <= it <= 400
 
-// Each of these moves the time on, and so can close tickets.
-type Call = advance | choose | refused_report
+// Each of these but the last moves the time on, and so can close tickets.
+type Call = advance | choose | report | refused_report
 
 data Spell { choices: Burst, pause: Minutes, ended_by: Call }
 
@@ -36,6 +36,9 @@ test "whatever the traffic, memory is in proportion to the open tickets" (spells
     match spell.ended_by {
       :advance => options.advance(now)
       :choose => tickets.push(options.choose(edit rng, now).ticket)
+      :report => if tickets.last() is some(newest) {
+        _ = options.report(newest, :success, now) catch refusal { expect refusal == :closed }
+      }
       :refused_report => {
         never_issued = Ticket { number: Size.largest(), stamp: 0 }
         expect options.report(never_issued, :success, now) fails :unknown

@@ -77,6 +77,7 @@ test "downtime expires, closes and fades, like any quiet spell" {
     == Standing { successes: 1, failures: 2, faded: Evidence { successes: 0.5, failures: 1.0 } }
 
   expect restored.report(scene.tickets[1], :success, start + 30m) == :recorded_late
+  restored.advance(start + 60m)
   for _ in 0..2 {
     expect restored.report(scene.tickets[2], :success, start + 60m) fails :closed
     expect restored.counts() == Counts { issued: 3, settled: 2, expired: 1 }
@@ -93,6 +94,7 @@ test "a ticket from after the save is refused, even once its number is used agai
   var restored = restore_texts(scene.save)
   expect restored.report(forgotten, :success, start + 6m) fails :unknown
 
+  restored.advance(start + 6m)
   choice = restored.choose(edit other_rng, start)
   expect choice.option == "B" and choice.ticket.number == 3 and forgotten.number == 3
   restored.advance(start + 15m)
