@@ -1,12 +1,11 @@
 import bandit { Counts }
 import sim
 import system { FakeDisk, FakeEnv, FakeLog, FakeStdout }
+import server/scenarios { read_file_bytes, start_command }
 import ./helpers { Outage }
 
 const readme: Str = embed "../README.md"
 const source: Str = embed "restart.stet"
-
-with Fs, Disk, FileInfo, FileControl = FakeDisk.new()
 
 // Runs the program, and returns the ticket that it printed.
 fn run(arguments: List<Text>) -> Text {
@@ -17,12 +16,34 @@ fn run(arguments: List<Text>) -> Text {
   stdout.out.utf8_lossy().trim().cut_last(' ').1 else panic("the ticket comes last")
 }
 
-test "tickets outlive a run, and the time between runs counts" {
+test "tickets outlive a run, and the time between runs counts"
+    with Fs, Disk, FileInfo, FileControl = FakeDisk.new() {
   first = run([])
   _ = run([])
   sim.sleep(10m)
   _ = run([first])
   expect load().counts() == Counts { issued: 3, pending: 1, settled: 1, expired: 1 }
+}
+
+fn saved() -> Bandit<Text> {
+  save = read_file_bytes("mirrors.save") else panic("a run has saved")
+  Bandit<Text>.restore(save, written => written.utf8())
+}
+
+fn ticket_in(printed: Str) -> Ticket? { Ticket.read(try printed.trim().cut_last(' ').1) }
+
+test "twenty runs at once each have their own ticket in the save" with scenarios {
+  scenarios.run(main, autostart: false, () => {
+    runs = List.filled_by(20, _ => start_command(""))
+    for process in runs {
+      expect process.wait_for_exit(1m) == 0 and process.stderr() == ""
+    }
+
+    tickets = runs.filter_map(process => ticket_in(process.stdout()))
+    expect tickets.map(ticket => Int(ticket.number)).sorted() == List.filled_by(20, n => n)
+    expect tickets.all(ticket => saved().status(ticket) == :pending)
+    expect saved().counts() == Counts { issued: 20, pending: 20 }
+  })
 }
 
 test "the clock carries on from the save, if the wall clock has been set back" {
@@ -32,7 +53,8 @@ test "the clock carries on from the save, if the wall clock has been set back" {
   expect clock.now() == latest_time + 10m
 }
 
-test "a save that's refused isn't written over" {
+test "a save that's refused isn't written over"
+    with Fs, Disk, FileInfo, FileControl = FakeDisk.new() {
   io.save("mirrors.save", "a shopping list")
   code = with Console = FakeStdout.new(), Env = FakeEnv.new(), Log = FakeLog.new() { main() }
   expect code == 1 and io.read("mirrors.save") == "a shopping list".bytes
