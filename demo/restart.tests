@@ -46,6 +46,26 @@ test "twenty runs at once each have their own ticket in the save" with scenarios
   })
 }
 
+// A clock that jumps forward looks like a quiet spell, and rightly closes the tickets.
+test "however runs overlap or are killed, no printed ticket is lost and no later run waits"
+    with scenarios {
+  scenarios.run(main, autostart: false, () => {
+    runs = simulate(except: [:clock_jump], () => {
+      started = List.filled_by(3, _ => start_command(""))
+      for process in started { _ = process.wait_for_exit(10m) }
+      started
+    })
+
+    later = start_command("")
+    expect later.wait_for_exit(1s) == 0
+    for process in runs + [later] {
+      if process.exit_code() == 0 or not process.stdout().is_empty() {
+        expect ticket_in(process.stdout()) is some(ticket) and saved().status(ticket) is not none
+      }
+    }
+  })
+}
+
 test "the clock carries on from the save, if the wall clock has been set back" {
   latest_time = Clock.now() + 24h
   clock = SteadyClock(latest_time)
