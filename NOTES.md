@@ -19,6 +19,7 @@ None.
 13. A return leaves the earlier ticket as the passing of time alone would.
 14. A return's ticket is counted, and its outcome weighed, just like any other's.
 15. A report that's refused leaves the bandit exactly as it was.
+16. Every ticket that the restart example prints is in its save, however runs overlap.
 
 ## Other rules
 - Of two reports, the one that's given last wins. An application whose queue can reorder or redeliver them has to drop the stale ones, or a redelivered report will undo its correction.

@@ -107,7 +107,7 @@ An ordinary choice is just what `choose` would give, including its `NoOptions`. 
 ## Restarting
 A save holds the policy, the latest time, the options with their ids and priors, every record, the counts and the open tickets. A restored bandit carries on exactly: the same calls, times and random numbers give the same answers, to the last digit. The generator stays yours, and isn't saved.
 
-This program is demo/restart.stet. Run it with `stet run demo/restart.stet`, and then again with `-- TICKET`, one run at a time. In your own project, `stet needs src/main.stet --fix` lets it use its file.
+This program is demo/restart.stet. Run it with `stet run demo/restart.stet`, and then again with `-- TICKET`. Runs that overlap wait their turn. In your own project, `stet needs src/main.stet --fix` lets it use its two files.
 
 ```stet
 // Each run takes the tickets that have succeeded as its arguments, and makes one more choice.
@@ -147,6 +147,9 @@ fn load() -> Bandit<Text> {
 }
 
 fn main() {
+  // Runs take turns, or one would write over another's ticket. The lock ends with its run, even one
+  // that's killed. It has a file of its own, since saving replaces the save's file.
+  _lock = io.lock("mirrors.lock")
   var mirrors = load()
   clock = SteadyClock(mirrors.latest_time())
 
@@ -232,6 +235,7 @@ These are only tested.
 - **That a drawn return matches `choose` to the last bit.** It moves the time on twice, and the proofs don't say that the second changes nothing. Tests compare the answer, the generator and the save with those of a twin that calls `choose`.
 - **That a real save is never refused.** A twin that's restored after every call is compared with a bandit that never is, and two saves of the first version are kept in tests/version_1/.
 - **The rest of refusing a save:** which reason is given, saves that are cut short or added to, the memory that forged ones take, and forged weights. A weight is checked on every restore against what its tickets could weigh, with the allowance for rounding that NOTES.md gives.
+- **The examples:** that their policies move away from a silent option, and that the restart example saves every ticket that it prints, however its runs overlap or are killed.
 - That closed tickets' memory is freed, that a ticket reads back from its text, the failures' messages, and two million open tickets, with the size of their save, and as many returns (test/scale.stet).
 
 ## What's checked at run time

@@ -35,6 +35,9 @@ fn load() -> Bandit<Text> {
 }
 
 fn main() {
+  // Runs take turns, or one would write over another's ticket. The lock ends with its run, even one
+  // that's killed. It has a file of its own, since saving replaces the save's file.
+  _lock = io.lock("mirrors.lock")
   var mirrors = load()
   clock = SteadyClock(mirrors.latest_time())
 
