@@ -1,7 +1,7 @@
 import bandit { Counts }
 import sim
 import system { FakeDisk, FakeEnv, FakeLog, FakeStdout }
-import server/scenarios { read_file_bytes, start_command }
+import server/scenarios { read_file_bytes, run_command, start_command, write_file }
 import ./helpers { Outage }
 
 const readme: Str = embed "../README.md"
@@ -63,6 +63,23 @@ test "however runs overlap or are killed, no printed ticket is lost and no later
         expect ticket_in(process.stdout()) is some(ticket) and saved().status(ticket) is not none
       }
     }
+  })
+}
+
+// Gives the program a save with one option.
+fn write_save(saved_policy: Policy) {
+  var mirrors = Bandit<Text>.new(saved_policy)
+  _ = mirrors.add("west")
+  write_file("mirrors.save", mirrors.save(name => copy name.bytes))
+}
+
+test "a save with another policy gets a warning, and is used" with scenarios {
+  scenarios.run(main, autostart: false, () => {
+    brief = Policy { ..policy, expire_after: 1s, close_after: 2s }
+    write_save(brief)
+    result = run_command("")
+    expect result.exit_code == 0 and result.stdout.starts_with("trying west, with ticket 0-")
+    expect result.stderr.contains("the save's policy differs")
   })
 }
 
