@@ -83,6 +83,25 @@ test "a save with another policy gets a warning, and is used" with scenarios {
   })
 }
 
+test "it warns exactly when any part of the save's policy differs" (other: Policy) with scenarios {
+  saved_policy = each(
+    policy,
+    other,
+    Policy { ..policy, expire_after: min(other.expire_after, policy.close_after) },
+    Policy { ..policy, unanswered: other.unanswered },
+    Policy { ..policy, late_reports: other.late_reports },
+    Policy { ..policy, close_after: max(other.close_after, policy.expire_after) },
+    Policy { ..policy, half_life: other.half_life },
+  )
+
+  scenarios.run(main, autostart: false, () => {
+    write_save(saved_policy)
+    result = run_command("")
+    expect result.exit_code == 0 and ticket_in(result.stdout) is not none
+    expect result.stderr.lines().size == Int(saved_policy != policy)
+  })
+}
+
 test "the clock carries on from the save, if the wall clock has been set back" {
   latest_time = Clock.now() + 24h
   clock = SteadyClock(latest_time)
