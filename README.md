@@ -67,6 +67,7 @@ Ignoring unanswered tickets is only safe where silence says nothing about the op
 | `id_of(number)` | Returns the id that has this `number`, even a retired option's, or none if the number was never given out. |
 | `save(write_option)` | Returns the bandit as bytes, for you to store, and changes nothing. |
 | `Bandit<T>.restore(save, read_option)` | Returns the bandit that was saved, or fails with a `BadSave`. |
+| `policy()` | Returns the policy that's in use, and changes nothing. A restored bandit has its save's. |
 | `latest_time()` | Returns the latest time that the bandit was given, or none if it hasn't been given one. A refused report's time doesn't count. |
 | `status(ticket)` | Returns `:pending`, `:settled(outcome)` or `:expired`, or none if the ticket is closed or unknown. |
 | `counts()` | Returns how many tickets were `issued`, and are `pending`, `settled` and `expired`. |
@@ -223,6 +224,7 @@ They hold for a restored bandit too, but only starting from what its save says. 
 - Its faded weights come from those same tickets, each dated at its issue, and fade by the policy's half-life up to the latest time. It's proved that the arithmetic is given just those outcomes and times, that a count of 0 weighs 0, and that a correction never leaves a negative weight. That a weight is otherwise right is only tested.
 
 **Saves and time**
+- `policy` gives the policy that the bandit was made or restored with, and no call changes that.
 - `latest_time` is none for a new bandit, and then the latest that a choice, a return, `advance` or a report that's taken was given.
 - If a save restores, the bandit has the policy, latest time, counts, records and open tickets of the one that was saved, and its options have the same ids, priors and order of drawing. Weights and priors are the same to the last bit. That each id gets its own option's value back is only tested.
 - A save with any one byte changed is refused.

@@ -345,6 +345,13 @@ pub fn Bandit.advance(edit self, now: Moment) {
 // report's time doesn't count.
 pub fn Bandit.latest_time(self) -> Moment? { @ledger.latest_time() }
 
+// Returns the policy that's in use. A restored bandit has its save's.
+pub fn Bandit.policy(self) -> Policy {
+  claim result == @ledger.policy
+
+  @ledger.policy
+}
+
 // Returns none for a ticket that's closed, or that this bandit didn't issue.
 pub fn Bandit.status(self, ticket: Ticket) -> Status? {
   claim if result is some(found) { found == @ledger.history[ticket.number].status }

@@ -54,6 +54,13 @@ test "a restored bandit has the time, counts, ids and records that were saved" {
   expect save_texts(restored) == scene.save
 }
 
+test "a bandit tells its policy, both before and after a restore" (other: Policy) {
+  declared = each(policy, other)
+  original = Bandit<Text>.new(declared)
+  expect original.policy() == declared
+  expect restore_texts(save_texts(original)).policy() == declared
+}
+
 test "tickets from before a restart can be reported and corrected" {
   scene = Scene()
   var restored = restore_texts(scene.save)
