@@ -152,6 +152,10 @@ fn main() {
   // that's killed. It has a file of its own, since saving replaces the save's file.
   _lock = io.lock("mirrors.lock")
   var mirrors = load()
+  if mirrors.policy() != policy {
+    Log.line("the save's policy differs from this program's, and stays in use: {mirrors.policy()}")
+  }
+
   clock = SteadyClock(mirrors.latest_time())
 
   // Each run needs a new seed, so that its tickets differ from any that a crash has lost.
@@ -174,6 +178,7 @@ fn main() {
 }
 ```
 
+- **The save's policy and options** are the ones in use, whatever your program now declares. Options can still be added and retired, but changing the policy means starting afresh, without the save's evidence or tickets. The example warns on standard error if the save's policy isn't its own, and carries on. To start it afresh, remove mirrors.save.
 - **Options** can be of any type. `write_option` returns an option's bytes, and `read_option` turns them back, or returns none. A retired option isn't written, though its record and its tickets are.
 - **Downtime** counts like any quiet spell. Restoring doesn't move the time, and the next choice, `advance` or report that's taken does. So your clock has to carry on from run to run. One that starts from zero would stall the bandit until it caught up. The example trusts the wall clock not to be far ahead when a run starts.
 - **A restore goes back to the save.** All that happened afterwards is forgotten, including reports and retirements, so an option that you retired since can be chosen again. An option that you added since is gone, and its number will go to the next that's added, so drop its id.

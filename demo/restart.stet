@@ -39,6 +39,10 @@ fn main() {
   // that's killed. It has a file of its own, since saving replaces the save's file.
   _lock = io.lock("mirrors.lock")
   var mirrors = load()
+  if mirrors.policy() != policy {
+    Log.line("the save's policy differs from this program's, and stays in use: {mirrors.policy()}")
+  }
+
   clock = SteadyClock(mirrors.latest_time())
 
   // Each run needs a new seed, so that its tickets differ from any that a crash has lost.

@@ -80,6 +80,7 @@ test "a save with another policy gets a warning, and is used" with scenarios {
     result = run_command("")
     expect result.exit_code == 0 and result.stdout.starts_with("trying west, with ticket 0-")
     expect result.stderr.contains("the save's policy differs")
+    expect saved().policy() == brief
   })
 }
 
@@ -99,6 +100,7 @@ test "it warns exactly when any part of the save's policy differs" (other: Polic
     result = run_command("")
     expect result.exit_code == 0 and ticket_in(result.stdout) is not none
     expect result.stderr.lines().size == Int(saved_policy != policy)
+    expect saved().policy() == saved_policy
   })
 }
 
