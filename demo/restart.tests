@@ -1,7 +1,7 @@
 import bandit { Counts }
 import sim
 import system { FakeDisk, FakeEnv, FakeLog, FakeStdout }
-import server/scenarios { read_file_bytes, run_command, start_command, write_file }
+import server/scenarios { read_file_bytes, run_command, start_command, wait, write_file }
 import ./helpers { Outage }
 
 const readme: Str = embed "../README.md"
@@ -67,8 +67,9 @@ test "however runs overlap or are killed, no printed ticket is lost and no later
 }
 
 // Gives the program a save with one option.
-fn write_save(saved_policy: Policy) {
+fn write_save(saved_policy: Policy, latest_time: Moment? = none) {
   var mirrors = Bandit<Text>.new(saved_policy)
+  if latest_time is some(time) { mirrors.advance(time) }
   _ = mirrors.add("west")
   write_file("mirrors.save", mirrors.save(name => copy name.bytes))
 }
@@ -101,6 +102,19 @@ test "it warns exactly when any part of the save's policy differs" (other: Polic
     expect result.exit_code == 0 and ticket_in(result.stdout) is not none
     expect result.stderr.lines().size == Int(saved_policy != policy)
     expect saved().policy() == saved_policy
+  })
+}
+
+test "it warns that the wall clock is a day behind, until it has caught up" with scenarios {
+  scenarios.run(main, autostart: false, () => {
+    write_save(policy, Clock.now() + 24h)
+    behind = run_command("")
+    expect behind.exit_code == 0 and behind.stdout.starts_with("trying west, with ticket 0-")
+    expect behind.stderr.contains("the wall clock is 86400s behind the save")
+
+    wait(24h + 1s)
+    caught_up = run_command("")
+    expect caught_up.exit_code == 0 and caught_up.stderr == ""
   })
 }
 
