@@ -1,7 +1,8 @@
 import bandit { Counts }
 import sim
 import system { FakeDisk, FakeEnv, FakeLog, FakeStdout }
-import server/scenarios { read_file_bytes, run_command, start_command, wait, write_file }
+import server/scenarios { move_clock, read_file_bytes, run_command, start_command }
+import server/scenarios { wait, write_file }
 import ./helpers { Outage }
 
 const readme: Str = embed "../README.md"
@@ -106,6 +107,7 @@ test "it warns exactly when any part of the save's policy differs" (other: Polic
 }
 
 test "it warns that the wall clock is a day behind, until it has caught up" with scenarios {
+  sim.set_max_delay(0ms)  // The disk takes no time, so the gap is exact.
   scenarios.run(main, autostart: false, () => {
     write_save(policy, Clock.now() + 24h)
     behind = run_command("")
@@ -115,6 +117,30 @@ test "it warns that the wall clock is a day behind, until it has caught up" with
     wait(24h + 1s)
     caught_up = run_command("")
     expect caught_up.exit_code == 0 and caught_up.stderr == ""
+  })
+}
+
+// How far the wall clock is moved between two runs, in milliseconds.
+type Shift = Int where -1_000_000_000_000 <= it <= 1_000_000_000_000
+
+test "each run either counts the time since the save, or says how far behind the wall clock is" (
+  shifts: [Shift; 3],
+) with scenarios {
+  sim.set_max_delay(0ms)
+  scenarios.run(main, autostart: false, () => {
+    expect run_command("").stderr == ""
+    for shift in shifts {
+      saved_at = saved().latest_time() else panic("a choice has been made")
+      move_clock(shift * 1ms)
+      wall_time = Clock.now()
+      result = run_command("")
+      expect result.exit_code == 0 and saved().latest_time() == max(wall_time, saved_at)
+      if wall_time < saved_at {
+        expect result.stderr.contains("the wall clock is {saved_at - wall_time} behind the save")
+      } else {
+        expect result.stderr == ""
+      }
+    }
   })
 }
 
