@@ -125,13 +125,20 @@ const policy = Policy {
   half_life: 24h,
 }
 
-// This reads the wall clock once, so that downtime counts, and is steady from then on.
+// This reads the wall clock once, to count the time between runs, and is steady from then on.
 type SteadyClock { first: Moment, began: MonotonicTime }
 
-// It starts no earlier than the bandit's time, so a wall clock that was set back can't stall that.
+// It starts no earlier than the bandit's time. If the wall clock is behind that, the true downtime
+// can't be known, so time between runs doesn't count until the wall clock catches up.
 fn SteadyClock.new(latest_time: Moment?) -> SteadyClock {
   wall_time = Clock.now()
-  SteadyClock { first: max(wall_time, latest_time else wall_time), began: Clock.monotonic() }
+  first = max(wall_time, latest_time else wall_time)
+  if wall_time < first {
+    gap = first - wall_time
+    Log.line("the wall clock is {gap} behind the save, so downtime won't count until it catches up")
+  }
+
+  SteadyClock { first, began: Clock.monotonic() }
 }
 
 fn SteadyClock.now(self) -> Moment { @first + (Clock.monotonic() - @began) }
@@ -181,6 +188,7 @@ fn main() {
 - **The save's policy and options** are the ones in use, whatever your program now declares. Options can still be added and retired, but changing the policy means starting afresh, without the save's evidence or tickets. The example warns on standard error if the save's policy isn't its own, and carries on. To start it afresh, remove mirrors.save.
 - **Options** can be of any type. `write_option` returns an option's bytes, and `read_option` turns them back, or returns none. A retired option isn't written, though its record and its tickets are.
 - **Downtime** counts like any quiet spell. Restoring doesn't move the time, and the next choice, `advance` or report that's taken does. So your clock has to carry on from run to run. One that starts from zero would stall the bandit until it caught up. The example trusts the wall clock not to be far ahead when a run starts.
+- **A wall clock that's behind the save,** as after it's been set back, hides the true downtime, and the example doesn't guess it. Time between runs doesn't count until the clock catches up, so meanwhile tickets expire and evidence fades only while a run lasts. Each such run says on standard error how far behind the clock is, and carries on.
 - **A restore goes back to the save.** All that happened afterwards is forgotten, including reports and retirements, so an option that you retired since can be chosen again. An option that you added since is gone, and its number will go to the next that's added, so drop its id.
 - **A ticket that was issued after the save** is refused, even once its number is used again, but only if the random numbers differ. If you repeat them, it's taken for the new ticket with its number. So seed each run afresh.
 - **The size** is about 21 bytes for each open ticket, and nothing for a closed one. Each option that the bandit ever had adds a small record. Two million open tickets take 42 MB, and well under a second to save and restore.
@@ -242,7 +250,7 @@ These are only tested.
 - **That a drawn return matches `choose` to the last bit.** It moves the time on twice, and the proofs don't say that the second changes nothing. Tests compare the answer, the generator and the save with those of a twin that calls `choose`.
 - **That a real save is never refused.** A twin that's restored after every call is compared with a bandit that never is, and two saves of the first version are kept in tests/version_1/.
 - **The rest of refusing a save:** which reason is given, saves that are cut short or added to, the memory that forged ones take, and forged weights. A weight is checked on every restore against what its tickets could weigh, with the allowance for rounding that NOTES.md gives.
-- **The examples:** that their policies move away from a silent option, and that the restart example saves every ticket that it prints, however its runs overlap or are killed.
+- **The examples:** that their policies move away from a silent option, that the restart example saves every ticket that it prints, however its runs overlap or are killed, and that it warns of another policy or a clock that's behind.
 - That closed tickets' memory is freed, that a ticket reads back from its text, the failures' messages, and two million open tickets, with the size of their save, and as many returns (test/scale.stet).
 
 ## What's checked at run time

@@ -12,13 +12,20 @@ const policy = Policy {
   half_life: 24h,
 }
 
-// This reads the wall clock once, so that downtime counts, and is steady from then on.
+// This reads the wall clock once, to count the time between runs, and is steady from then on.
 type SteadyClock { first: Moment, began: MonotonicTime }
 
-// It starts no earlier than the bandit's time, so a wall clock that was set back can't stall that.
+// It starts no earlier than the bandit's time. If the wall clock is behind that, the true downtime
+// can't be known, so time between runs doesn't count until the wall clock catches up.
 fn SteadyClock.new(latest_time: Moment?) -> SteadyClock {
   wall_time = Clock.now()
-  SteadyClock { first: max(wall_time, latest_time else wall_time), began: Clock.monotonic() }
+  first = max(wall_time, latest_time else wall_time)
+  if wall_time < first {
+    gap = first - wall_time
+    Log.line("the wall clock is {gap} behind the save, so downtime won't count until it catches up")
+  }
+
+  SteadyClock { first, began: Clock.monotonic() }
 }
 
 fn SteadyClock.now(self) -> Moment { @first + (Clock.monotonic() - @began) }
