@@ -149,28 +149,28 @@ pub fn Ledger.report(edit self, ticket: Ticket, outcome: Outcome, now: Moment) -
     }
   }
 
-  if @refusal(ticket, now) is some(reason) { fail reason }
+  effect = @judge(ticket, outcome, now)
   @advance(now)
-  position = ticket.number - @closed_count()
-  effect: Effect = match @open[position].status {
-    :pending => :recorded
-    :settled(earlier) => if earlier == outcome { :repeated } else { :corrected }
-    :expired => :recorded_late
-  }
-
-  @set_status(position, :settled(outcome))
+  @set_status(ticket.number - @closed_count(), :settled(outcome))
   effect
 }
 
-// Returns why a report would be refused once the time had moved on, or none if it would be taken.
-fn Ledger.refusal(self, ticket: Ticket, now: Moment) -> Refusal? {
-  if ticket.number < @closed_count() { return :closed }
-  entry = @open.get(ticket.number - @closed_count()) else return :unknown
+// Returns what a report would do once the time had moved on, or fails if it would be refused.
+fn Ledger.judge(self, ticket: Ticket, outcome: Outcome, now: Moment) -> Effect fails Refusal {
+  if ticket.number < @closed_count() { fail :closed }
+  entry = @open.get(ticket.number - @closed_count()) else fail :unknown
   age = max(@now, now) - entry.issued_at
-  if age >= @policy.close_after { return :closed }
-  if entry.stamp != ticket.stamp { return :unknown }
-  is_late = entry.status is not :settled(_) and age >= @policy.expire_after
-  if is_late and @policy.late_reports == :refused { :expired } else { none }
+  if age >= @policy.close_after { fail :closed }
+  if entry.stamp != ticket.stamp { fail :unknown }
+  match entry.status {
+    :settled(earlier) => if earlier == outcome { :repeated } else { :corrected }
+    :pending if age < @policy.expire_after => :recorded
+    :pending | :expired => if @policy.late_reports == :accepted {
+      :recorded_late
+    } else {
+      fail :expired
+    }
+  }
 }
 
 // Moves the time on, and expires and closes the tickets that are due. An earlier time changes
