@@ -32,3 +32,4 @@ None.
 - A save is refused as damaged if a weight is outside what its tickets could weigh, by over a thousandth for each outcome that its option has. That allows for rounding. With no half-life, it has to be exact.
 - A save is refused as damaged if it says that over 2^53 tickets were issued. One that's forged right at this limit or the one above may restore, and then have its own later saves refused.
 - A return that keeps its option takes one number from the generator, for the new ticket's stamp.
+- Runs of the restart example take their turns in no set order, and wait as long as it takes. One that has waited 10 seconds says so on standard error. Their lock is mirrors.lock, which stays afterwards, and which only the user who made it can open.

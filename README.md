@@ -50,7 +50,7 @@ Every field has to be declared. Times run from a ticket's issue, and `0s < expir
 | `close_after` | When a ticket is closed. Its memory is freed, it takes no more reports, and what it counted as stands. |
 | `half_life` | How long it takes an outcome's weight to halve, or `none` if evidence never fades. Make it well over the usual delay, or outcomes will have faded when they arrive. |
 
-Ignoring unanswered tickets is only safe where silence says nothing about the option. Otherwise count them as failures. If you don't, a mirror that stops answering keeps its good record, and can keep its traffic for weeks. And if you only hear of successes, as with clicks, every option will seem to succeed every time. Those failures take `expire_after` to show, which flatters what was chosen lately, so keep it short and accept late reports.
+Ignoring unanswered tickets is only safe where silence says nothing about the option. Otherwise count them as failures. If you don't, a mirror that stops answering keeps its good record, and can keep its traffic for weeks. And if you only hear of successes, as with clicks, every option will seem to succeed every time. A failure that's counted from silence takes `expire_after` to show, which flatters what was chosen lately, so keep it short and accept late reports.
 
 ## The calls
 | Call | What it does |
@@ -76,7 +76,7 @@ Ignoring unanswered tickets is only safe where silence says nothing about the op
 The last three answer as of that latest time.
 
 - **The time** never goes back for a bandit. A report is judged at the later of its own time and the bandit's, and leaves the time alone if it's refused. So a ticket whose report was refused as expired or closed can still be pending, until another call moves the time.
-- **A wrong time** in any other call can't be told from a quiet spell, so it counts. That includes a report that's taken, and a choice that fails with `NoOptions`. One that's far in the future fades the evidence away and closes every ticket, and then nothing expires, fades or is freed until your clock catches up. A save keeps that time too. So use a steady clock, as the examples do, and never a time that came with a report.
+- **A wrong time** can't be told from a quiet spell, so it counts in any call but a refused report. That includes a report that's taken, and a choice that fails with `NoOptions`. One that's far in the future fades the evidence away and closes every ticket, and then nothing expires, fades or is freed until your clock catches up. A save keeps that time too. So use a steady clock, as the examples do, and never a time that came with a report.
 - **The prior** is optional. Without one, a new option might have any rate, so where rates are low it gets most of the choices until its first outcomes arrive. `Evidence { successes: 1.0, failures: 50.0 }` says to expect about 4%. A prior doesn't fade.
 - **A ticket** can leave the process as text: print it, and read it back with `Ticket.read(text)`. It also fits in your own JSON or Bytes types. Its random stamp catches a ticket from another bandit, or one that a restore forgot, if their generators differed. It isn't a secret, so check who is reporting.
 - **An id** is only for the bandit that gave it, and those restored from its later saves. To store one, keep its `number`. In another, it names a different option or none, so `retire` may take out the wrong one, and `standing` may panic.
@@ -226,7 +226,7 @@ They hold for a restored bandit too, but only starting from what its save says. 
 
 **Tickets**
 - Issued tickets equal the pending, settled and expired ones combined, and each of those is the true number of such tickets.
-- A ticket changes only by its own report, or by expiring, which happens in the first call that moves the bandit's time up to its deadline.
+- A ticket changes only by its own report, or by expiring, which happens as soon as the bandit's time reaches its deadline.
 - `status` gives a ticket's true status, and gives none exactly when the ticket is closed or no ticket with its number and stamp was issued.
 - A report is taken exactly when its ticket was issued and isn't closed, unless it's late and the policy refuses that. That's judged at the later of its time and the bandit's. Its result, or its reason for a refusal, is the true one, except that any ticket with a closed ticket's number is refused as `:closed`, whatever its stamp.
 - A refused report leaves the bandit exactly as it was, including its latest time.
