@@ -77,6 +77,7 @@ The last three answer as of that latest time.
 
 - **The time** never goes back for a bandit. A report is judged at the later of its own time and the bandit's, and leaves the time alone if it's refused. So a ticket whose report was refused as expired or closed can still be pending, until another call moves the time.
 - **A wrong time** can't be told from a quiet spell, so it counts in any call but a refused report. That includes a report that's taken, and a choice that fails with `NoOptions`. One that's far in the future fades the evidence away and closes every ticket, and then nothing expires, fades or is freed until your clock catches up. A save keeps that time too. So use a steady clock, as the examples do, and never a time that came with a report.
+- **A redelivered report** undoes its correction, since the report that's given last wins. If your queue can reorder or redeliver reports, drop the stale ones.
 - **The prior** is optional. Without one, a new option might have any rate, so where rates are low it gets most of the choices until its first outcomes arrive. `Evidence { successes: 1.0, failures: 50.0 }` says to expect about 4%. A prior doesn't fade.
 - **A ticket** can leave the process as text: print it, and read it back with `Ticket.read(text)`. It also fits in your own JSON or Bytes types. Its random stamp catches a ticket from another bandit, or one that a restore forgot, if their generators differed. It isn't a secret, so check who is reporting.
 - **An id** is only for the bandit that gave it, and those restored from its later saves. To store one, keep its `number`. In another, it names a different option or none, so `retire` may take out the wrong one, and `standing` may panic.
