@@ -33,6 +33,17 @@ fn saved() -> Bandit<Text> {
 
 fn ticket_in(printed: Str) -> Ticket? { Ticket.read(try printed.trim().cut_last(' ').1) }
 
+test "a run says which of its arguments it couldn't use, and carries on" with scenarios {
+  scenarios.run(main, autostart: false, () => {
+    expect ticket_in(run_command("").stdout)?.number == 0
+    result = run_command("nonsense 99-00000000")
+    expect result.stderr.lines()
+      == [`"nonsense" isn't a ticket`, `dropped a report: "this bandit didn't issue the ticket"`]
+    expect result.exit_code == 0 and ticket_in(result.stdout)?.number == 1
+    expect saved().counts() == Counts { issued: 2, pending: 2 }
+  })
+}
+
 test "twenty runs at once each have their own ticket in the save" with scenarios {
   scenarios.run(main, autostart: false, () => {
     runs = List.filled_by(20, _ => start_command(""))

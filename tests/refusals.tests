@@ -1,6 +1,6 @@
 // A refused report changes nothing, though it's judged at the later of its time and the bandit's.
 
-import bandit { Bandit, Counts, NoOptions, Policy, Ticket }
+import bandit { Bandit, Counts, Evidence, NoOptions, Policy, Standing, Ticket }
 import random
 import ./helpers { save_texts, start }
 
@@ -48,6 +48,18 @@ test "a report is judged at the later of its own time and the bandit's" {
   options.advance(start + 10m)
   expect options.counts() == Counts { issued: 1, expired: 1 }
   expect options.report(ticket, :success, start + 5m) fails :expired
+}
+
+test "a repeated report isn't refused, so it moves the time on" {
+  var options = Bandit<Text>.new(policy), rng = random.new(1)
+  a = options.add("A")
+  tickets = List.filled_by(2, _ => options.choose(edit rng, start).ticket)
+  expect options.report(tickets[0], :success, start + 1m) == :recorded
+  expect options.report(tickets[0], :success, start + 30m) == :repeated
+  expect options.latest_time() == start + 30m
+  expect options.counts() == Counts { issued: 2, settled: 1, expired: 1 }
+  expect options.standing(a)
+    == Standing { successes: 1, failures: 1, faded: Evidence { successes: 0.5, failures: 0.5 } }
 }
 
 test "a refused report gives a new bandit no time, but a choice that fails does" {

@@ -77,6 +77,15 @@ test "an expired ticket keeps its option, even if late reports are refused" {
   expect scene.options.counts() == Counts { issued: 3, pending: 1, expired: 2 }
 }
 
+test "a ticket keeps its option, though a report with a later time was refused as closed" {
+  var scene = Scene()
+  expect scene.first.number == 0
+  expect scene.options.report(scene.first, :success, start + 60m) fails :closed
+  expect summary(scene.come_back(scene.first, 5m)) == "A, kept, ticket 1"
+  expect scene.options.latest_time() == start + 5m
+  expect scene.options.counts() == Counts { issued: 2, pending: 2 }
+}
+
 test "a ticket that closes in this very call gives an ordinary choice" {
   var scene = Scene()
   expect summary(scene.expect_ordinary(scene.first, 60m)) == "B, drawn, ticket 1"

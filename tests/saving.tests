@@ -1,4 +1,4 @@
-import bandit { Bandit, Counts, Evidence, OptionId, Policy, Standing, Ticket }
+import bandit { Bandit, Counts, Evidence, NoOptions, OptionId, Policy, Standing, Ticket }
 import random
 import ./helpers { restore_texts, save_texts, start }
 
@@ -73,6 +73,51 @@ test "tickets from before a restart can be reported and corrected" {
   standing = restored.standing(scene.a)
   expect standing.successes == 1 and standing.faded.successes.is_near(0.870551, 1e-6)
   expect standing.failures == 1 and standing.faded.failures.is_near(0.870551, 1e-6)
+}
+
+test "a report that's redelivered after a restart undoes its correction" {
+  var original = Bandit<Text>.new(policy), rng = random.new(1)
+  a = original.add("A")
+  ticket = original.choose(edit rng, start).ticket
+  expect original.report(ticket, :success, start + 1m) == :recorded
+  expect original.report(ticket, :failure, start + 2m) == :corrected
+
+  var restored = restore_texts(save_texts(original))
+  expect restored.report(ticket, :success, start + 30m) == :corrected
+  expect restored.counts() == Counts { issued: 1, settled: 1 }
+  expect restored.standing(a)
+    == Standing { successes: 1, failures: 0, faded: Evidence { successes: 0.5 } }
+}
+
+test "a value that was added twice is two options, even after a restart" {
+  var original = Bandit<Text>.new(policy), rng = random.new(1)
+  first = original.add("A")
+  second = original.add("A")
+  expect first.number == 0 and second.number == 1
+  expect original.retire(first) == "A"
+
+  var restored = restore_texts(save_texts(original))
+  expect restored.ids() == [second]
+  choice = restored.choose(edit rng, start)
+  expect choice.option == "A" and choice.id == second
+  restored.report(choice.ticket, :success, start)
+  expect restored.standing(second)
+    == Standing { successes: 1, failures: 0, faded: Evidence { successes: 1.0 } }
+  expect restored.standing(first) == Standing { successes: 0, failures: 0, faded: Evidence {} }
+}
+
+test "a ticket that a failed choice closed is still closed after a restart" {
+  var original = Bandit<Text>.new(policy), rng = random.new(1)
+  a = original.add("A")
+  ticket = original.choose(edit rng, start).ticket
+  _ = original.retire(a)
+  expect original.choose(edit rng, start + 60m) fails NoOptions {}
+
+  var restored = restore_texts(save_texts(original))
+  expect restored.counts() == Counts { issued: 1, expired: 1 }
+  expect restored.standing(a)
+    == Standing { successes: 0, failures: 1, faded: Evidence { failures: 0.25 } }
+  expect restored.report(ticket, :success, start + 5m) fails :closed
 }
 
 test "downtime expires, closes and fades, like any quiet spell" {
