@@ -3,8 +3,12 @@
 //
 // The caller supplies the time and the random numbers, so the same calls always give the same
 // choices. A time that's earlier than one already given counts as that later one.
+//
+// The public calls are here, apart from `save` and `restore`, which are in src/saved_bandit.stet.
 
 pub module
+
+part src/saved_bandit
 
 import bytes { Bytes }
 import random { Rng }
@@ -401,79 +405,6 @@ pub fn Bandit.standing(self, id: OptionId) -> Standing {
   }
 }
 
-// What a save holds. Later versions have to keep reading this, and all the types inside it.
-data SavedBandit is Bytes {
-  // These are in the order that they draw in, which decides the random numbers that each gets.
-  options: List<SavedOption>,
-  ledger: SavedLedger,
-}
-
-data SavedOption { number: Size, prior: Evidence, written: List<u8> }
-
-// Returns bytes that `restore` turns back into this bandit. `write_option` is called once for each
-// option that hasn't retired.
-pub fn Bandit.save<T: Owned, E>(self, write_option: fn(T) -> List<u8> fails E) -> List<u8> fails E {
-  claim if succeeds {
-    any held: SavedBandit { holds(result, held) and @is_saved_as(held) }
-  }
-
-  options = @active.map((id, candidate) => SavedOption {
-    number: id.number,
-    prior: candidate.prior,
-    written: write_option(candidate.option),
-  })
-
-  envelope.wrap(bytes.encode(SavedBandit { options, ledger: @ledger.saved() }))
-}
-
-// Returns the bandit as it was when it was saved, at the latest time that it had then.
-// `read_option` is given what `write_option` wrote, and returns none if it can't read that.
-pub fn Bandit.restore(save: [u8], read_option: fn([u8]) -> T?) -> Bandit<T> fails BadSave {
-  claim if succeeds {
-    every held: SavedBandit {
-      if holds(save, held) { result.is_saved_as(held) }
-    }
-  }
-
-  claim if not envelope.is_intact(save) { fails }
-  claim never panics
-
-  saved = bytes.try_decode<SavedBandit>(envelope.unwrap(save)) else fail :damaged
-  restored = Ledger.restore(saved.ledger)
-  if not has_valid_numbers(saved.options, restored.records.size) { fail :damaged }
-
-  var active = Map<OptionId, Candidate<T>>()
-  for turn, found in saved.options {
-    invariant are_saved_as(active, saved.options[..turn])
-
-    option = read_option(found.written) else fail :unreadable_option(found.number)
-    active[OptionId { number: found.number }] = Candidate { option, prior: found.prior }
-  }
-
-  Bandit { active, ledger: restored }
-}
-
-// Whether each option has a number that was given out, and no two have the same one.
-fn has_valid_numbers(options: [SavedOption], given_out: Size) -> Bool {
-  claim if result {
-    every option in options { option.number < given_out }
-  }
-
-  claim if result {
-    every i, option in options {
-      every j in 0..i { options[j].number != option.number }
-    }
-  }
-
-  var is_taken = List.filled(given_out, false)
-  for option in options {
-    if option.number >= given_out or is_taken[option.number] { return false }
-    is_taken[option.number] = true
-  }
-
-  true
-}
-
 fn Bandit.record_of(self, id: OptionId) -> read record.Record {
   @ledger.records.get(id.number) else panic("the option's id is from another bandit")
 }
@@ -567,25 +498,6 @@ spec fn Bandit.has_evidence_of(self, other: Bandit<T>) -> Bool {
     and identical(@ledger.records, other.ledger.records)
     and @ledger.now == other.ledger.now
     and @ledger.policy == other.ledger.policy
-}
-
-// Whether these bytes are a save with these contents.
-spec fn holds(save: [u8], saved: SavedBandit) -> Bool {
-  envelope.is_intact(save) and bytes.spells(envelope.contents_of(save), saved)
-}
-
-// Whether the save has all of this bandit, apart from what the application writes for each option.
-spec fn Bandit.is_saved_as(self, saved: SavedBandit) -> Bool {
-  @ledger.is_saved_as(saved.ledger) and are_saved_as(@active, saved.options)
-}
-
-spec fn are_saved_as<T: Owned>(
-  active: Map<OptionId, Candidate<T>>,
-  options: [SavedOption],
-) -> Bool {
-  active.size == options.size and every turn, entry in active.entry_list() {
-    entry.key.number == options[turn].number and identical(entry.value.prior, options[turn].prior)
-  }
 }
 
 // Whether a generator is as the latest draw left it, or as it began if there has been no draw.
