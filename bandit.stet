@@ -155,12 +155,9 @@ pub fn Bandit.id_of(self, number: Int) -> OptionId? {
 // highest, with a ticket for reporting how it went.
 pub fn Bandit.choose<T: Owned + Copy>(edit self, edit rng: Rng, now: Moment) -> Choice<T>
     fails NoOptions {
-  claim fails == @active.is_empty() and @has_aged(old self, now, except: none)
-  claim @counts().issued == (old self).counts().issued + Int(succeeds)
+  claim if succeeds { @has_chosen(old self, now, result.id, result.ticket) }
+  claim if fails { @had_no_options(old self, now) }
   claim if succeeds { identical(@get(result.id), some(result.option)) }
-  claim if succeeds {
-    not @has_retired(result.id) and @has_just_issued(result.id, result.ticket)
-  }
 
   // It chooses just as `choose_id` does.
   claim Bandit<T>.choose_id.calls.size == 1
@@ -182,12 +179,8 @@ pub fn Bandit.choose<T: Owned + Copy>(edit self, edit rng: Rng, now: Moment) -> 
 // Does the same as `choose`, for options that are too large to copy or that can't be copied.
 pub fn Bandit.choose_id(edit self, edit rng: Rng, now: Moment) -> (OptionId, Ticket)
     fails NoOptions {
-  claim fails == @active.is_empty() and @has_aged(old self, now, except: none)
-  claim @counts().issued == (old self).counts().issued + Int(succeeds)
-  claim if succeeds { @get(result.0) is not none }
-  claim if succeeds {
-    not @has_retired(result.0) and @has_just_issued(result.0, result.1)
-  }
+  claim if succeeds { @has_chosen(old self, now, result.0, result.1) }
+  claim if fails { @had_no_options(old self, now) }
 
   // The choice is the winner of one draw, made with the caller's generator. That draw saw the
   // standings that this call leaves, so it missed no fading and no expiry.
@@ -222,12 +215,9 @@ pub fn Bandit.choose_again<T: Owned + Copy>(
   earlier: Ticket,
   now: Moment,
 ) -> ReturnChoice<T> fails NoOptions {
-  claim fails == @active.is_empty() and @has_aged(old self, now, except: none)
-  claim @counts().issued == (old self).counts().issued + Int(succeeds)
+  claim if succeeds { @has_chosen(old self, now, result.id, result.ticket) }
+  claim if fails { @had_no_options(old self, now) }
   claim if succeeds { identical(@get(result.id), some(result.option)) }
-  claim if succeeds {
-    not @has_retired(result.id) and @has_just_issued(result.id, result.ticket)
-  }
 
   // It chooses just as `choose_id_again` does.
   claim Bandit<T>.choose_id_again.calls.size == 1
@@ -255,13 +245,8 @@ pub fn Bandit.choose_id_again(
 ) -> (OptionId, Ticket, Origin) fails NoOptions {
   spec is_kept = (old self).keeps_option(earlier, now)
 
-  // As in any choice, no earlier ticket is touched, and no retired option is given out.
-  claim fails == @active.is_empty() and @has_aged(old self, now, except: none)
-  claim @counts().issued == (old self).counts().issued + Int(succeeds)
-  claim if succeeds { @get(result.0) is not none }
-  claim if succeeds {
-    not @has_retired(result.0) and @has_just_issued(result.0, result.1)
-  }
+  claim if succeeds { @has_chosen(old self, now, result.0, result.1) }
+  claim if fails { @had_no_options(old self, now) }
 
   // A visitor whose ticket still has a status is never moved off an option that's still here.
   claim if @status(earlier) is not none {
@@ -287,7 +272,7 @@ pub fn Bandit.choose_id_again(
   // Any other return is one ordinary choice, made once the time has moved on.
   claim Bandit<T>.choose_id.calls.size == Int(not is_kept)
   claim before Bandit<T>.choose_id(seen, given, time) {
-    seen.has_aged(old self, now, except: none)
+    seen.has_aged(old self, now)
       and seen.counts().issued == (old self).counts().issued
       and identical(given, old rng)
       and time == now
@@ -309,7 +294,7 @@ pub fn Bandit.report(edit self, ticket: Ticket, outcome: Outcome, now: Moment) -
     fails Refusal {
   claim succeeds == (old self).takes_report(ticket, now)
   claim if fails { identical(self, old self) }
-  claim if succeeds { @has_aged(old self, now, except: ticket.number) }
+  claim if succeeds { @has_aged_except(old self, now, ticket.number) }
   claim @counts().issued == (old self).counts().issued
   claim if succeeds {
     @ledger.history[ticket.number]
@@ -340,7 +325,7 @@ pub fn Bandit.report(edit self, ticket: Ticket, outcome: Outcome, now: Moment) -
 // too, as do reports that are taken, so it's only needed to bring `status`, `counts` and `standing`
 // up to date.
 pub fn Bandit.advance(edit self, now: Moment) {
-  claim @has_aged(old self, now, except: none) and @counts().issued == (old self).counts().issued
+  claim @has_aged(old self, now) and @counts().issued == (old self).counts().issued
   claim never panics
 
   @ledger.advance(now)
@@ -440,15 +425,41 @@ spec fn Bandit.prior_of(self, id: OptionId) -> Evidence? { (try @active.get(id))
 
 // Whether the time has moved on, and the earlier tickets have changed only by expiring when due.
 // The options are as they were.
-spec fn Bandit.has_aged(self, before: Bandit<T>, now: Moment, except: Size?) -> Bool {
+spec fn Bandit.has_aged(self, before: Bandit<T>, now: Moment) -> Bool {
+  @has_aged_except(before, now, none)
+}
+
+// The same, but says nothing of the ticket that has the reported number.
+spec fn Bandit.has_aged_except(self, before: Bandit<T>, now: Moment, reported: Size?) -> Bool {
   @ledger.now == max(before.ledger.now, now)
     and @latest_time() == max(before.latest_time() else now, now)
     and identical(@active, before.active)
     and @ledger.records.size == before.ledger.records.size
     and @ledger.history.size >= before.ledger.history.size
     and every number, entry in before.ledger.history {
-      except == number or @ledger.history[number] == aged(entry, @ledger.now, @ledger.policy)
+      reported == number or @ledger.history[number] == aged(entry, @ledger.now, @ledger.policy)
     }
+}
+
+// What every kind of choice does if it succeeds. It issues one ticket, for an option that hasn't
+// retired, and otherwise only moves the time on.
+spec fn Bandit.has_chosen(
+  self,
+  before: Bandit<T>,
+  now: Moment,
+  id: OptionId,
+  ticket: Ticket,
+) -> Bool {
+  @get(id) is not none
+    and not @has_retired(id)
+    and @has_aged(before, now)
+    and @counts().issued == before.counts().issued + 1
+    and @has_just_issued(id, ticket)
+}
+
+// The only way for a choice to fail. It issues no ticket, but still moves the time on.
+spec fn Bandit.had_no_options(self, before: Bandit<T>, now: Moment) -> Bool {
+  @active.is_empty() and @has_aged(before, now) and @counts().issued == before.counts().issued
 }
 
 // Whether this is the newest ticket, and is pending for this option.
@@ -471,21 +482,17 @@ spec fn Bandit.is_open(self, ticket: Ticket, now: Moment) -> Bool {
   entry.stamp == ticket.stamp and not @is_closed(ticket.number, now)
 }
 
-// A return keeps its option if its ticket was issued and isn't closed, and the option is present.
+// A return keeps its option if its ticket is open, and the option hasn't retired.
 spec fn Bandit.keeps_option(self, earlier: Ticket, now: Moment) -> Bool {
-  entry = @ledger.history.get(earlier.number) else return false
-  entry.stamp == earlier.stamp
-    and max(@ledger.now, now) - entry.issued_at < @ledger.policy.close_after
-    and not @has_retired(OptionId { number: entry.option })
+  @is_open(earlier, now)
+    and not @has_retired(OptionId { number: @ledger.history[earlier.number].option })
 }
 
-// A report is taken if its ticket was issued and isn't closed, unless it's late and those are
-// refused.
+// A report is taken if its ticket is open, unless it's late and those are refused.
 spec fn Bandit.takes_report(self, ticket: Ticket, now: Moment) -> Bool {
-  entry = @ledger.history.get(ticket.number) else return false
+  if not @is_open(ticket, now) { return false }
+  entry = @ledger.history[ticket.number]
   rules = @ledger.policy
   age = max(@ledger.now, now) - entry.issued_at
-  entry.stamp == ticket.stamp
-    and age < rules.close_after
-    and (entry.status is :settled(_) or age < rules.expire_after or rules.late_reports == :accepted)
+  entry.status is :settled(_) or age < rules.expire_after or rules.late_reports == :accepted
 }
