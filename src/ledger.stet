@@ -129,10 +129,10 @@ fn Ledger.push_pending(edit self, entry: Entry) {
   @counts.pending += 1
 }
 
-pub fn Ledger.status(self, ticket: Ticket) -> Status? { @open[try @position(ticket)].status }
+pub fn Ledger.status(self, ticket: Ticket) -> Status? { @open_entry(ticket)?.status }
 
 // Returns the number of a ticket's option, or none if the ticket is closed or unknown.
-pub fn Ledger.option_of(self, ticket: Ticket) -> Size? { @open[try @position(ticket)].option }
+pub fn Ledger.option_of(self, ticket: Ticket) -> Size? { @open_entry(ticket)?.option }
 
 // Moves the time on only for a report that's taken, since a refused one may have any time at all.
 pub fn Ledger.report(edit self, ticket: Ticket, outcome: Outcome, now: Moment) -> Effect
@@ -151,14 +151,17 @@ pub fn Ledger.report(edit self, ticket: Ticket, outcome: Outcome, now: Moment) -
 
   effect = @judge(ticket, outcome, now)
   @advance(now)
-  @set_status(ticket.number - @closed_count(), :settled(outcome))
+
+  // Older tickets may have just closed, so this one may no longer be where it was judged.
+  @set_status(@position(ticket.number), :settled(outcome))
   effect
 }
 
 // Returns what a report would do once the time had moved on, or fails if it would be refused.
 fn Ledger.judge(self, ticket: Ticket, outcome: Outcome, now: Moment) -> Effect fails Refusal {
-  if ticket.number < @closed_count() { fail :closed }
-  entry = @open.get(ticket.number - @closed_count()) else fail :unknown
+  position = @position(ticket.number)
+  if position < 0 { fail :closed }
+  entry = @open.get(position) else fail :unknown
   age = max(@now, now) - entry.issued_at
   if age >= @policy.close_after { fail :closed }
   if entry.stamp != ticket.stamp { fail :unknown }
@@ -217,11 +220,14 @@ fn Ledger.free_spare_memory(edit self) {
 
 fn Ledger.closed_count(self) -> Size { @counts.issued - @open.size }
 
-// Returns where a ticket is among the open ones.
-fn Ledger.position(self, ticket: Ticket) -> Size? {
-  position = ticket.number - @closed_count()
-  entry = try @open.get(position)
-  if entry.stamp == ticket.stamp { position } else { none }
+// Returns where the ticket with this number is among the open ones. That's negative if it's closed,
+// and past their end if it hasn't been issued.
+fn Ledger.position(self, number: Size) -> Int { number - @closed_count() }
+
+// Returns none if the ticket is closed or unknown.
+fn Ledger.open_entry(self, ticket: Ticket) -> read Entry? {
+  entry = try @open.get(@position(ticket.number))
+  if entry.stamp == ticket.stamp { entry } else { none }
 }
 
 // Every change to a ticket comes through here, which keeps the counts and the records in step.
