@@ -181,7 +181,7 @@ fn Ledger.restore_sum(edit self, option: Size, outcome: Outcome, saved: SavedTal
     largest_sum: F64(record.successes.count) + F64(record.failures.count),
   }
 
-  if not record.tally(outcome).restore(saved, margin, @now, @policy.half_life) { fail :damaged }
+  record.tally(outcome).restore_sum(saved, margin, @now, @policy.half_life)
 }
 
 // The claims are written in terms of these definitions, which are never compiled.

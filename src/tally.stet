@@ -1,5 +1,7 @@
 // Counts outcomes of one kind, both exactly and with the old ones faded.
 
+import ./envelope { BadSave }
+
 pub type HalfLife = Duration where it > 0s
 
 // An outcome weighs 1 at the time of its attempt, and half as much after each half-life. The
@@ -61,7 +63,7 @@ pub fn Tally.saved(self) -> SavedTally {
   SavedTally { count: @count, weight: @weight, newest: @newest }
 }
 
-// Counts outcomes whose weights aren't known, and leaves it to `restore` to supply those.
+// Counts outcomes whose weights aren't known, and leaves it to `restore_sum` to supply those.
 pub fn Tally.add_weightless(edit self, count: Size, attempted_at: Moment, half_life: HalfLife?) {
   proved require @count == 0 or attempted_at <= @newest
   claim every term: Term {
@@ -86,24 +88,23 @@ pub data Margin {
 // the same way. Refusing a real save would do far more harm than taking a slightly wrong one.
 const most_rounding = 1e-3
 
-// Takes on a saved sum, or returns false if these outcomes can't have come to it.
-pub fn Tally.restore(
+// Takes on a saved sum, or fails if these outcomes can't have come to it.
+pub fn Tally.restore_sum(
   edit self,
   saved: SavedTally,
   margin: Margin,
   now: Moment,
   half_life: HalfLife?,
-) -> Bool {
+) fails BadSave {
   is_possible = if @count == 0 {
     saved.weight == 0.0
   } else {
     @newest <= saved.newest <= now and @could_weigh(saved, margin, half_life)
   }
 
-  if saved.count != @count or not is_possible { return false }
+  if saved.count != @count or not is_possible { fail :damaged }
   @weight = saved.weight
   @newest = saved.newest
-  true
 }
 
 fn Tally.could_weigh(self, saved: SavedTally, margin: Margin, half_life: HalfLife?) -> Bool {
