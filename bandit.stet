@@ -387,7 +387,7 @@ pub fn Bandit.standing(self, id: OptionId) -> Standing {
   Standing {
     successes: outcomes.successes.count,
     failures: outcomes.failures.count,
-    faded: @faded(id),
+    faded: @faded_evidence(id),
   }
 }
 
@@ -395,7 +395,7 @@ fn Bandit.record_of(self, id: OptionId) -> read record.Record {
   @ledger.records.get(id.number) else panic("the option's id is from another bandit")
 }
 
-fn Bandit.faded(self, id: OptionId) -> Evidence {
+fn Bandit.faded_evidence(self, id: OptionId) -> Evidence {
   outcomes = @record_of(id)
   Evidence {
     successes: outcomes.successes.weight_at(@ledger.now, @ledger.policy.half_life),

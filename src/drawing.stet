@@ -26,7 +26,7 @@ fn Bandit.draw_best(self, edit rng: Rng) -> OptionId? {
     any turn, entry in @active.entry_list() { entry.key == winner and drew_highest(turn) }
   }
 
-  rates = @active.map((id, candidate) => draw_rate(edit rng, candidate.prior, @faded(id)))
+  rates = @active.map((id, candidate) => draw_rate(edit rng, candidate.prior, @faded_evidence(id)))
   prove rates.size == sampling.beta.calls.size
     and every turn, rate in rates { identical(sampling.beta.calls[turn].result, some(rate)) }
   best = try sampling.pick_highest(edit rng, rates)

@@ -26,7 +26,7 @@ pub fn Tally.add(edit self, attempted_at: Moment, half_life: HalfLife?) {
   claim if half_life is none and old @count > 0 { identical(@weight, old @weight + 1.0) }
 
   newest = if @count == 0 { attempted_at } else { max(@newest, attempted_at) }
-  @weight = @weight_at(newest, half_life) + faded(newest - attempted_at, half_life)
+  @weight = @weight_at(newest, half_life) + outcome_weight(newest - attempted_at, half_life)
   @newest = newest
   @count += 1
   @terms = proof_only(@terms + [Term { attempted_at, half_life }])
@@ -44,7 +44,7 @@ pub fn Tally.remove(edit self, attempted_at: Moment, half_life: HalfLife?) {
   claim @weight >= 0.0
 
   // Rounding can leave a trace of the outcome, or take a trace too much.
-  rest = @weight - faded(@newest - attempted_at, half_life)
+  rest = @weight - outcome_weight(@newest - attempted_at, half_life)
   @weight = if @count > 1 and rest > 0.0 { rest } else { 0.0 }
   @count -= 1
   @terms = proof_only(without_one(@terms, Term { attempted_at, half_life }))
@@ -54,7 +54,7 @@ pub fn Tally.remove(edit self, attempted_at: Moment, half_life: HalfLife?) {
 pub fn Tally.weight_at(self, now: Moment, half_life: HalfLife?) -> F64 {
   proved require @is_no_later_than(now)
 
-  if @count == 0 { 0.0 } else { @weight * faded(now - @newest, half_life) }
+  if @count == 0 { 0.0 } else { @weight * outcome_weight(now - @newest, half_life) }
 }
 
 pub data SavedTally { count: Size, weight: F64, newest: Moment }
@@ -112,13 +112,14 @@ fn Tally.could_weigh(self, saved: SavedTally, margin: Margin, half_life: HalfLif
 
   if half_life is none { return saved.weight == F64(@count) }
   least = @weight_at(saved.newest, half_life)
-  most = least + F64(margin.closed) * faded(max(saved.newest - margin.closed_by, 0s), half_life)
+  most =
+    least + F64(margin.closed) * outcome_weight(max(saved.newest - margin.closed_by, 0s), half_life)
   rounding = most_rounding * margin.largest_sum
   saved.weight >= 0.0 and least - rounding <= saved.weight <= most + rounding
 }
 
 // Returns what one outcome of this age weighs. With no half-life, nothing fades.
-fn faded(age: Duration, half_life: HalfLife?) -> F64 {
+fn outcome_weight(age: Duration, half_life: HalfLife?) -> F64 {
   period = half_life else return 1.0
   (-F64(age.micros()) / F64(period.micros())).exp2()
 }
