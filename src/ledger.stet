@@ -5,6 +5,7 @@ part saved_ledger
 
 import ./envelope { BadSave }
 import ./policy { Policy }
+import ./proof_lists
 import ./record { Outcome, Record }
 import ./tally { Margin, SavedTally, Term }
 import ./ticket { Ticket }

@@ -130,7 +130,7 @@ fn Ledger.restore_closed(edit self, option: Size, status: Status, count: Size) f
     @records[option].tally(outcome).add_weightless(count, entry.issued_at, @policy.half_life)
   }
 
-  spec stand_ins = tally.repeated(entry, count)
+  spec stand_ins = proof_lists.filled(count, entry)
 
   // The prover can find this for itself, but only after a long search.
   prove every other in 0..@records.size {

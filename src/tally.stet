@@ -1,6 +1,7 @@
 // Counts outcomes of one kind, both exactly and with the old ones faded.
 
 import ./envelope { BadSave }
+import ./proof_lists
 
 pub type HalfLife = Duration where it > 0s
 
@@ -74,7 +75,7 @@ pub fn Tally.add_weightless(edit self, count: Size, attempted_at: Moment, half_l
 
   if @count == 0 { @newest = attempted_at }
   @count += count
-  @terms = proof_only(@terms + repeated(Term { attempted_at, half_life }, count))
+  @terms = proof_only(@terms + proof_lists.filled(count, Term { attempted_at, half_life }))
 }
 
 // Why a saved sum may differ from one that's worked out again.
@@ -132,12 +133,6 @@ pub spec fn Tally.is_no_later_than(self, now: Moment) -> Bool { @count == 0 or @
 
 pub spec fn Tally.is_saved_as(self, saved: SavedTally) -> Bool {
   @count == saved.count and identical(@weight, saved.weight) and @newest == saved.newest
-}
-
-pub spec fn repeated<T: Exact>(item: T, count: Int) -> [T] {
-  claim result.size == max(count, 0) and every other in result { identical(other, item) }
-
-  if count <= 0 { [] } else { repeated(item, count - 1) + [item] }
 }
 
 spec fn without_one(terms: [Term], term: Term) -> [Term] {
