@@ -1,6 +1,7 @@
 // These know what's inside a save. The tests in tests/ see only what an application does.
 
 import sim
+import ./tests/helpers { restore_texts, save_texts }
 
 const start = Moment.from_seconds(1_800_000_000)
 
@@ -21,12 +22,6 @@ fn sample(unanswered: Unanswered, late_reports: LateReports, half_life: HalfLife
   _ = colors.add("blue")
   _ = colors.retire(red)
   colors
-}
-
-fn save_texts(texts: Bandit<Text>) -> List<u8> { texts.save(text => copy text.bytes) }
-
-fn restore_texts(save: [u8]) -> Bandit<Text> {
-  Bandit<Text>.restore(save, written => written.utf8())
 }
 
 fn sample_contents() -> List<u8> {

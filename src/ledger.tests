@@ -1,12 +1,4 @@
-const start = Moment.epoch()
-
-const hourly = Policy {
-  expire_after: 3h,
-  unanswered: :ignored,
-  late_reports: :accepted,
-  close_after: 5h,
-  half_life: 1h,
-}
+import ../tests/helpers { expires_3h_closes_5h, forever, start }
 
 // Returns a ledger that has one option and one pending ticket, which was issued at the start.
 fn with_ticket(policy: Policy) -> (Ledger, Ticket) {
@@ -21,14 +13,14 @@ fn Ledger.successes_and_failures(self) -> (Int, Int) {
 }
 
 test "a pending ticket counts as nothing" {
-  (ledger, ticket) = with_ticket(hourly)
+  (ledger, ticket) = with_ticket(expires_3h_closes_5h)
   expect ledger.status(ticket) == :pending
   expect ledger.counts == Counts { issued: 1, pending: 1 }
   expect ledger.successes_and_failures() == (0, 0)
 }
 
 test "a report that's repeated counts once" {
-  var (ledger, ticket) = with_ticket(hourly)
+  var (ledger, ticket) = with_ticket(expires_3h_closes_5h)
   expect ledger.report(ticket, :success, ledger.now) == :recorded
   expect ledger.report(ticket, :success, ledger.now) == :repeated
   expect ledger.counts == Counts { issued: 1, settled: 1 }
@@ -36,7 +28,7 @@ test "a report that's repeated counts once" {
 }
 
 test "a correction replaces the earlier report, and is as old as its ticket" {
-  var (ledger, ticket) = with_ticket(hourly)
+  var (ledger, ticket) = with_ticket(expires_3h_closes_5h)
   _ = ledger.report(ticket, :success, ledger.now)
   ledger.advance(start + 2h)
   expect ledger.report(ticket, :failure, ledger.now) == :corrected
@@ -47,7 +39,7 @@ test "a correction replaces the earlier report, and is as old as its ticket" {
 }
 
 test "a ticket that wasn't issued is refused" {
-  var (ledger, ticket) = with_ticket(hourly)
+  var (ledger, ticket) = with_ticket(expires_3h_closes_5h)
   other = each(Ticket { ..ticket, number: 1 }, Ticket { ..ticket, stamp: 8 })
   expect ledger.status(other) is none
   expect ledger.report(other, :success, ledger.now) fails :unknown
@@ -55,21 +47,21 @@ test "a ticket that wasn't issued is refused" {
 }
 
 test "time never goes back" {
-  var (ledger, _) = with_ticket(hourly)
+  var (ledger, _) = with_ticket(expires_3h_closes_5h)
   ledger.advance(start - 1h)
   expect ledger.now == start
 }
 
-const strict = Policy { ..hourly, unanswered: :counted_as(:failure) }
+const strict = Policy { ..expires_3h_closes_5h, unanswered: :counted_as(:failure) }
 
 test "a ticket counts as nothing until its deadline, and then as the policy says" {
   (unanswered, expected) = each(
-    (hourly.unanswered, (0, 0)),
+    (policy.Unanswered.ignored, (0, 0)),
     (:counted_as(:success), (1, 0)),
     (:counted_as(:failure), (0, 1)),
   )
 
-  var (ledger, ticket) = with_ticket(Policy { ..hourly, unanswered })
+  var (ledger, ticket) = with_ticket(Policy { ..expires_3h_closes_5h, unanswered })
   ledger.advance(start + 3h - 1us)
   expect ledger.status(ticket) == :pending and ledger.successes_and_failures() == (0, 0)
   ledger.advance(start + 3h)
@@ -105,7 +97,7 @@ test "a policy that refuses late reports still takes corrections" {
 }
 
 test "a closed ticket takes no more reports, and still counts" {
-  var (ledger, ticket) = with_ticket(hourly)
+  var (ledger, ticket) = with_ticket(expires_3h_closes_5h)
   ledger.advance(start + 5h - 1us)
   younger = ledger.issue(0, 8)
   expect ledger.report(ticket, :success, ledger.now) == :recorded_late
@@ -118,13 +110,13 @@ test "a closed ticket takes no more reports, and still counts" {
 
 test "a jump far into the future expires a ticket before closing it" {
   var (ledger, _) = with_ticket(strict)
-  ledger.advance(start + Duration.from_seconds(Int.max_value()))
+  ledger.advance(start + forever)
   expect ledger.counts == Counts { issued: 1, expired: 1 }
   expect ledger.successes_and_failures() == (0, 1) and ledger.open.is_empty()
 }
 
 test "steady traffic needs only the memory for the tickets that are open" {
-  var (ledger, _) = with_ticket(hourly)
+  var (ledger, _) = with_ticket(expires_3h_closes_5h)
   for minute in 1..=2000 {
     ledger.advance(start + minute * 1m)
     _ = ledger.issue(0, 0)
@@ -157,9 +149,9 @@ fn busy(policy: Policy) -> Ledger {
 
 test "a restored ledger saves as its original did" {
   ledger = busy(Policy {
-    ..hourly,
-    unanswered: each(hourly.unanswered, :counted_as(:success), :counted_as(:failure)),
-    half_life: each(hourly.half_life, none, 1us),
+    ..expires_3h_closes_5h,
+    unanswered: each(policy.Unanswered.ignored, :counted_as(:success), :counted_as(:failure)),
+    half_life: each(expires_3h_closes_5h.half_life, none, 1us),
   })
 
   restored = Ledger.restore(ledger.saved())
@@ -167,7 +159,7 @@ test "a restored ledger saves as its original did" {
 }
 
 test "a save whose counts aren't those of its tickets is refused" {
-  var saved = busy(each(hourly, strict)).saved()
+  var saved = busy(each(expires_3h_closes_5h, strict)).saved()
   change = each(-1, 1)
   match each(0..7) {
     0 => saved.counts.issued += change
@@ -200,7 +192,7 @@ test "a save with a ticket that couldn't be open is refused" {
     (Status.expired, 5h, false),
   )
 
-  var saved = with_ticket(hourly).0.saved()
+  var saved = with_ticket(expires_3h_closes_5h).0.saved()
   saved.latest_time = start + age
   saved.open[0].status = status
   saved.counts = Counts { issued: 1 }
@@ -213,7 +205,7 @@ test "a save with a ticket that couldn't be open is refused" {
 }
 
 test "a save is refused if a ticket is out of order, or has no option" {
-  var saved = busy(hourly).saved()
+  var saved = busy(expires_3h_closes_5h).saved()
   match each(0..3) {
     0 => saved.open.swap(5, 6)
     1 => saved.open[0].option = 2
@@ -224,7 +216,7 @@ test "a save is refused if a ticket is out of order, or has no option" {
 }
 
 test "a save can't have a ticket before it has a time, or a closed one before any could close" {
-  var saved = with_ticket(hourly).0.saved()
+  var saved = with_ticket(expires_3h_closes_5h).0.saved()
   saved.open[0].issued_at = earliest_time
   saved.latest_time = none
   expect Ledger.restore(saved) fails :damaged
@@ -239,17 +231,17 @@ test "a save can't have a ticket before it has a time, or a closed one before an
 
 // These successes weigh 1 + 1/16 from the open tickets, and at most 1/32 from the closed one.
 test "a save with a weight that its tickets couldn't have is refused" {
-  var saved = busy(hourly).saved()
+  var saved = busy(expires_3h_closes_5h).saved()
   saved.records[0].successes.weight = each(-1.0, 0.0, 1.05, 1.11, 1e300, F64.infinity(), 0.0 / 0.0)
   expect Ledger.restore(saved) fails :damaged
 }
 
 test "a saved weight is exact if nothing fades, or if there are no outcomes" {
-  var unfaded = busy(Policy { ..hourly, half_life: none }).saved()
+  var unfaded = busy(Policy { ..expires_3h_closes_5h, half_life: none }).saved()
   unfaded.records[0].successes.weight += each(-1e-9, 1e-9)
   expect Ledger.restore(unfaded) fails :damaged
 
-  var waiting = with_ticket(hourly).0.saved()
+  var waiting = with_ticket(expires_3h_closes_5h).0.saved()
   waiting.records[0].failures.weight = 1e-9
   expect Ledger.restore(waiting) fails :damaged
 }
@@ -263,13 +255,13 @@ test "a saved weight can't be even slightly negative" {
 }
 
 test "a saved sum can't be dated in the future, or before one of its outcomes" {
-  var saved = busy(hourly).saved()
+  var saved = busy(expires_3h_closes_5h).saved()
   saved.records[0].successes.newest += each(-1us, 1us)
   expect Ledger.restore(saved) fails :damaged
 }
 
 test "any real number of closed tickets restores at once, and leaves room for more" {
-  var saved = with_ticket(hourly).0.saved()
+  var saved = with_ticket(expires_3h_closes_5h).0.saved()
   saved.counts = Counts { issued: 1 << 53, pending: 1, expired: (1 << 53) - 1 }
   var restored = Ledger.restore(saved)
   expect restored.issue(0, 8).number == 1 << 53

@@ -1,4 +1,4 @@
-const start = Moment.epoch()
+import ../tests/helpers { forever, start }
 
 test "an outcome's weight halves with each half-life, and its count stays" {
   var tally = Tally()
@@ -53,8 +53,8 @@ test "removing an outcome that was rounded away doesn't make the weight negative
 }
 
 test "the first and last possible times work with the shortest half-life" {
-  first = start - Duration.from_seconds(Int.max_value())
-  last = start + Duration.from_seconds(Int.max_value())
+  first = start - forever
+  last = start + forever
   var tally = Tally()
   tally.add(first, 1us)
   expect tally.weight_at(first, 1us) == 1.0 and tally.weight_at(last, 1us) == 0.0

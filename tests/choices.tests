@@ -2,7 +2,7 @@
 
 import bandit { Bandit, Evidence, OptionId, Outcome, Policy }
 import random
-import ./helpers { hourly, start }
+import ./helpers { expires_3h_closes_5h, start }
 
 // Returns how often an option is chosen when nothing more is reported.
 fn share(take options: Bandit<Text>, id: OptionId, now: Moment) -> F64 {
@@ -19,7 +19,7 @@ fn tried_and_untried(
   outcomes: [Outcome],
   prior: Evidence = Evidence {},
 ) -> (Bandit<Text>, OptionId) {
-  var options = Bandit<Text>.new(hourly), rng = random.new(1)
+  var options = Bandit<Text>.new(expires_3h_closes_5h), rng = random.new(1)
   tried = options.add("tried", prior)
   for outcome in outcomes {
     options.report(options.choose(edit rng, start).ticket, outcome, start)
@@ -66,7 +66,7 @@ test "the first choice after a quiet spell sees how the evidence has faded" {
 
 test "the first choice after a quiet spell sees the tickets that have expired" {
   (outcome, once_expired) = each((Outcome.failure, 0.1), (Outcome.success, 0.9))
-  policy = Policy { ..hourly, unanswered: :counted_as(outcome), half_life: none }
+  policy = Policy { ..expires_3h_closes_5h, unanswered: :counted_as(outcome), half_life: none }
   var options = Bandit<Text>.new(policy), rng = random.new(1)
   silent = options.add("silent")
   for _ in 0..8 { _ = options.choose(edit rng, start) }
@@ -76,7 +76,7 @@ test "the first choice after a quiet spell sees the tickets that have expired" {
 }
 
 test "pending tickets don't count against an option" {
-  var options = Bandit<Text>.new(hourly), rng = random.new(1)
+  var options = Bandit<Text>.new(expires_3h_closes_5h), rng = random.new(1)
   waiting = options.add("waiting")
   for _ in 0..500 { _ = options.choose(edit rng, start) }
   _ = options.add("untried")
@@ -84,7 +84,7 @@ test "pending tickets don't count against an option" {
 }
 
 test "a prior counts as evidence that never fades" {
-  var options = Bandit<Text>.new(hourly)
+  var options = Bandit<Text>.new(expires_3h_closes_5h)
   doubted = options.add("doubted", Evidence { successes: 1.0, failures: 7.0 })
   _ = options.add("untried")
   expect share(options, doubted, start + each(0s, 100h)).is_near(0.2, 0.02)
@@ -124,7 +124,7 @@ test "a long record counts in full" {
 
 // Rates this small are nearly exponential, so the first is the higher with a chance of 3 in 4.
 test "rates of a few in a million are told apart" {
-  var options = Bandit<Text>.new(hourly)
+  var options = Bandit<Text>.new(expires_3h_closes_5h)
   better = options.add("better", Evidence { failures: 1e6 })
   _ = options.add("worse", Evidence { failures: 3e6 })
   expect share(options, better, start).is_near(0.75, 0.02)
@@ -132,7 +132,7 @@ test "rates of a few in a million are told apart" {
 
 test "the best of many options is found wherever it stands" {
   best = each(0, 500, 999)
-  var options = Bandit<Int>.new(hourly), rng = random.new(1)
+  var options = Bandit<Int>.new(expires_3h_closes_5h), rng = random.new(1)
   for n in 0..1000 {
     _ = options.add(n, Evidence { failures: if n == best { 0.0 } else { 1e9 } })
   }
@@ -153,7 +153,7 @@ test "choose and choose_id make the same choices, and leave the generator in the
 
 // The largest of Beta(a, 1) draws is each one's with a chance of its a over their sum.
 test "every option takes part in the draw, after another retires" {
-  var options = Bandit<Text>.new(hourly)
+  var options = Bandit<Text>.new(expires_3h_closes_5h)
   retired = options.add("retired")
   ids = List.filled_by(4, n => options.add("option {n}", Evidence { successes: F64(n) }))
   _ = options.retire(retired)

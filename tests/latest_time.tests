@@ -1,11 +1,9 @@
 import bandit { Bandit, NoOptions, Ticket }
 import random
-import ./helpers { hourly, start }
-
-const forever = Duration.from_seconds(Int.max_value())
+import ./helpers { expires_3h_closes_5h, forever, start }
 
 test "there's no latest time until one is given, and any time counts" {
-  var colors = Bandit<Text>.new(hourly)
+  var colors = Bandit<Text>.new(expires_3h_closes_5h)
   _ = colors.retire(colors.add("red"))
   expect colors.latest_time() is none
   time = each(start - forever, start, start + forever)
@@ -14,7 +12,7 @@ test "there's no latest time until one is given, and any time counts" {
 }
 
 test "a failed choice moves the latest time on, and a refused report or a stale call leaves it" {
-  var colors = Bandit<Text>.new(hourly), rng = random.new(1)
+  var colors = Bandit<Text>.new(expires_3h_closes_5h), rng = random.new(1)
   expect colors.choose(edit rng, start + 1m) fails NoOptions {}
   expect colors.latest_time() == start + 1m
   expect colors.report(Ticket { number: 0, stamp: 0 }, :success, start + 2m) fails :unknown

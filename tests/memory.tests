@@ -1,7 +1,7 @@
 import bandit { Bandit, Ticket }
 import random
 import sim
-import ./helpers { hourly, start }
+import ./helpers { expires_3h_closes_5h, start }
 
 // A copy has as much room for tickets as its original, so its cost shows what the original holds.
 fn bytes_held(options: Bandit<Int>) -> Int {
@@ -11,11 +11,11 @@ fn bytes_held(options: Bandit<Int>) -> Int {
 }
 
 test "a burst's memory is freed when its tickets close" {
-  var options = Bandit<Int>.new(hourly), rng = random.new(1)
+  var options = Bandit<Int>.new(expires_3h_closes_5h), rng = random.new(1)
   _ = options.add(0)
   for _ in 0..10_000 { _ = options.choose(edit rng, start) }
   expect bytes_held(options) > 100_000
-  options.advance(start + hourly.close_after)
+  options.advance(start + expires_3h_closes_5h.close_after)
   expect bytes_held(options) < 2000
 }
 
@@ -28,7 +28,10 @@ type Call = advance | choose | report | refused_report
 data Spell { choices: Burst, pause: Minutes, ended_by: Call }
 
 test "whatever the traffic, memory is in proportion to the open tickets" (spells: [Spell; 8]) {
-  var options = Bandit<Int>.new(hourly), rng = random.new(1), tickets = List<Ticket>(), now = start
+  var options = Bandit<Int>.new(expires_3h_closes_5h)
+  var rng = random.new(1)
+  var tickets = List<Ticket>()
+  var now = start
   _ = options.add(0)
   for spell in spells {
     for _ in 0..spell.choices { tickets.push(options.choose(edit rng, now).ticket) }
@@ -53,7 +56,7 @@ test "whatever the traffic, memory is in proportion to the open tickets" (spells
 
 // Freeing too eagerly would move all of the open tickets in every call.
 test "traffic that's steady or dying away allocates little for each ticket" {
-  var options = Bandit<Int>.new(hourly), rng = random.new(1)
+  var options = Bandit<Int>.new(expires_3h_closes_5h), rng = random.new(1)
   _ = options.add(0)
   allocated = sim.bytes_allocated(() => {
     for n in 0..4000 { _ = options.choose(edit rng, start + n * 10s) }

@@ -3,7 +3,7 @@
 import bandit { Bandit, Evidence, NoOptions, Policy, Refusal }
 import sim
 import tasks
-import ./helpers { hourly }
+import ./helpers { expires_3h_closes_5h }
 
 expect "{NoOptions {}}" == "the bandit has no options to choose from"
 expect "{Refusal.unknown}" == "this bandit didn't issue the ticket"
@@ -27,7 +27,8 @@ test "a policy's times have to be in range" {
   )
 
   expect panics(() => {
-    Bandit<Int>.new(Policy { ..hourly, expire_after, close_after, half_life }).ids().is_empty()
+    policy = Policy { ..expires_3h_closes_5h, expire_after, close_after, half_life }
+    Bandit<Int>.new(policy).ids().is_empty()
   }) == not is_valid
 }
 
@@ -45,7 +46,7 @@ test "a prior's weights have to be finite, and not negative" {
 }
 
 test "an id that a bandit never gave has no standing, and retires nothing" {
-  var colors = Bandit<Text>.new(hourly), sizes = Bandit<Int>.new(hourly)
+  var colors = Bandit<Text>.new(expires_3h_closes_5h), sizes = Bandit<Int>.new(expires_3h_closes_5h)
   red = colors.add("red")
   _ = sizes.add(12)
   large = sizes.add(16)

@@ -1,9 +1,9 @@
 import bandit { Bandit, Counts, NoOptions, OptionId }
 import random
-import ./helpers { hourly, start }
+import ./helpers { Connection, expires_3h_closes_5h, start }
 
 test "with no options, there's no choice and no ticket" {
-  var colors = Bandit<Text>.new(hourly), rng = random.new(1)
+  var colors = Bandit<Text>.new(expires_3h_closes_5h), rng = random.new(1)
   expect colors.choose(edit rng, start) fails NoOptions {}
   _ = colors.retire(colors.add("red"))
   expect colors.choose(edit rng, start) fails NoOptions {}
@@ -11,7 +11,7 @@ test "with no options, there's no choice and no ticket" {
 }
 
 test "a retired option is never chosen, however well its last tickets turn out" {
-  var colors = Bandit<Text>.new(hourly), rng = random.new(1)
+  var colors = Bandit<Text>.new(expires_3h_closes_5h), rng = random.new(1)
   red = colors.add("red")
   tickets = List.filled_by(50, _ => colors.choose(edit rng, start).ticket)
   others = [colors.add("green"), colors.add("blue")]
@@ -25,7 +25,7 @@ test "a retired option is never chosen, however well its last tickets turn out" 
 }
 
 test "a value that joins again has a new id and an empty record" {
-  var colors = Bandit<Text>.new(hourly), rng = random.new(1)
+  var colors = Bandit<Text>.new(expires_3h_closes_5h), rng = random.new(1)
   first = colors.add("red")
   ticket = colors.choose(edit rng, start).ticket
   _ = colors.retire(first)
@@ -35,10 +35,8 @@ test "a value that joins again has a new id and an empty record" {
   expect colors.standing(first).failures == 1 and colors.standing(second).failures == 0
 }
 
-unique type Connection { host: Text }
-
 test "options needn't be comparable or copyable" {
-  var mirrors = Bandit<Connection>.new(hourly), rng = random.new(1)
+  var mirrors = Bandit<Connection>.new(expires_3h_closes_5h), rng = random.new(1)
   _ = mirrors.add(Connection { host: "north" })
   (id, _) = mirrors.choose_id(edit rng, start)
   expect mirrors.get(id)?.host == "north"
@@ -46,7 +44,9 @@ test "options needn't be comparable or copyable" {
 }
 
 test "another bandit's ticket is refused, though it has the same number" {
-  var colors = Bandit<Text>.new(hourly), sizes = Bandit<Int>.new(hourly), rng = random.new(1)
+  var colors = Bandit<Text>.new(expires_3h_closes_5h)
+  var sizes = Bandit<Int>.new(expires_3h_closes_5h)
+  var rng = random.new(1)
   _ = colors.add("red")
   _ = sizes.add(12)
   color = colors.choose(edit rng, start)
@@ -56,13 +56,15 @@ test "another bandit's ticket is refused, though it has the same number" {
 }
 
 test "an application can key its own data by id" {
-  var colors = Bandit<Text>.new(hourly), rng = random.new(1), prices = Map<OptionId, Int>()
+  var colors = Bandit<Text>.new(expires_3h_closes_5h)
+  var rng = random.new(1)
+  var prices = Map<OptionId, Int>()
   prices[colors.add("red")] = 5
   expect prices.get(colors.choose(edit rng, start).id) == 5
 }
 
 test "a number gives its id back, even a retired one, unless it was never given out" {
-  var colors = Bandit<Text>.new(hourly)
+  var colors = Bandit<Text>.new(expires_3h_closes_5h)
   red = colors.add("red")
   green = colors.add("green")
   _ = colors.retire(red)

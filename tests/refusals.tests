@@ -2,18 +2,10 @@
 
 import bandit { Bandit, Counts, Evidence, NoOptions, Policy, Standing, Ticket }
 import random
-import ./helpers { save_texts, start }
-
-const policy = Policy {
-  expire_after: 10m,
-  unanswered: :counted_as(:failure),
-  late_reports: :accepted,
-  close_after: 60m,
-  half_life: 30m,
-}
+import ./helpers { expires_10m_closes_1h, save_texts, start }
 
 test "a refused report that's dated a year ahead leaves the evidence and the tickets alone" {
-  var options = Bandit<Text>.new(policy), rng = random.new(1)
+  var options = Bandit<Text>.new(expires_10m_closes_1h), rng = random.new(1)
   a = options.add("A")
   options.report(options.choose(edit rng, start).ticket, :success, start + 1m)
   ticket = options.choose(edit rng, start + 30m).ticket
@@ -36,7 +28,8 @@ test "a refused report that's dated a year ahead leaves the evidence and the tic
 }
 
 test "a report is judged at the later of its own time and the bandit's" {
-  var options = Bandit<Text>.new(Policy { ..policy, late_reports: :refused }), rng = random.new(1)
+  var options = Bandit<Text>.new(Policy { ..expires_10m_closes_1h, late_reports: :refused })
+  var rng = random.new(1)
   _ = options.add("A")
   ticket = options.choose(edit rng, start).ticket
   other_stamp = Ticket { ..ticket, stamp: ticket.stamp ^ 1 }
@@ -51,7 +44,7 @@ test "a report is judged at the later of its own time and the bandit's" {
 }
 
 test "a repeated report isn't refused, so it moves the time on" {
-  var options = Bandit<Text>.new(policy), rng = random.new(1)
+  var options = Bandit<Text>.new(expires_10m_closes_1h), rng = random.new(1)
   a = options.add("A")
   tickets = List.filled_by(2, _ => options.choose(edit rng, start).ticket)
   expect options.report(tickets[0], :success, start + 1m) == :recorded
@@ -63,7 +56,7 @@ test "a repeated report isn't refused, so it moves the time on" {
 }
 
 test "a refused report gives a new bandit no time, but a choice that fails does" {
-  var options = Bandit<Text>.new(policy), rng = random.new(1)
+  var options = Bandit<Text>.new(expires_10m_closes_1h), rng = random.new(1)
   expect options.report(Ticket { number: 0, stamp: 0 }, :success, start + 5m) fails :unknown
   expect options.latest_time() is none
   expect options.choose(edit rng, start + 5m) fails NoOptions {}

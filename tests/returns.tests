@@ -1,15 +1,7 @@
 import bandit { Bandit, Counts, Evidence, LateReports, NoOptions, OptionId, Origin, Policy }
 import bandit { ReturnChoice, Standing, Ticket }
 import random { Rng }
-import ./helpers { restore_texts, save_texts, start }
-
-const policy = Policy {
-  expire_after: 10m,
-  unanswered: :counted_as(:failure),
-  late_reports: :accepted,
-  close_after: 60m,
-  half_life: 30m,
-}
+import ./helpers { Connection, expires_10m_closes_1h, restore_texts, save_texts, start }
 
 const all_but_certain = Evidence { successes: 1e9 }
 
@@ -17,7 +9,8 @@ data Scene { options: Bandit<Text>, rng: Rng, a: OptionId, b: OptionId, first: T
 
 // A was chosen at the start, with the first ticket. B has joined since, and wins any draw.
 fn Scene.new(late_reports: LateReports = :accepted) -> Scene {
-  var options = Bandit<Text>.new(Policy { ..policy, late_reports }), rng = random.new(1)
+  var options = Bandit<Text>.new(Policy { ..expires_10m_closes_1h, late_reports })
+  var rng = random.new(1)
   a = options.add("A")
   first = options.choose(edit rng, start).ticket
   b = options.add("B", all_but_certain)
@@ -108,7 +101,7 @@ test "an unknown ticket gives an ordinary choice" {
 }
 
 test "with no options, a return fails and issues nothing" {
-  var empty = Bandit<Text>.new(policy), rng = random.new(1)
+  var empty = Bandit<Text>.new(expires_10m_closes_1h), rng = random.new(1)
   expect empty.choose_again(edit rng, Scene().first, start + 5m) fails NoOptions {}
   expect empty.counts() == Counts {} and empty.latest_time() == start + 5m
 }
@@ -152,10 +145,8 @@ test "keeping an option takes only the new ticket's stamp from the generator" {
   expect scene.rng.next() == same_rng.next()
 }
 
-unique type Connection { host: Text }
-
 test "an option that can't be copied can be kept" {
-  var mirrors = Bandit<Connection>.new(policy), rng = random.new(1)
+  var mirrors = Bandit<Connection>.new(expires_10m_closes_1h), rng = random.new(1)
   north = mirrors.add(Connection { host: "north" })
   (_, first) = mirrors.choose_id(edit rng, start)
   south = mirrors.add(Connection { host: "south" }, all_but_certain)

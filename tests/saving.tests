@@ -1,14 +1,6 @@
 import bandit { Bandit, Counts, Evidence, NoOptions, OptionId, Policy, Standing, Ticket }
 import random
-import ./helpers { restore_texts, save_texts, start }
-
-const policy = Policy {
-  expire_after: 10m,
-  unanswered: :counted_as(:failure),
-  late_reports: :accepted,
-  close_after: 60m,
-  half_life: 30m,
-}
+import ./helpers { Connection, expires_10m_closes_1h, restore_texts, save_texts, start }
 
 data Scene {
   original: Bandit<Text>,
@@ -20,7 +12,7 @@ data Scene {
 
 // A has three tickets, of which the first succeeded. It has retired, and B has joined.
 fn Scene.new() -> Scene {
-  var original = Bandit<Text>.new(policy), rng = random.new(1)
+  var original = Bandit<Text>.new(expires_10m_closes_1h), rng = random.new(1)
   a = original.add("A")
   tickets = List.filled_by(3, _ => original.choose(edit rng, start).ticket)
   original.report(tickets[0], :success, start + 5m)
@@ -55,7 +47,7 @@ test "a restored bandit has the time, counts, ids and records that were saved" {
 }
 
 test "a bandit tells its policy, both before and after a restore" (other: Policy) {
-  declared = each(policy, other)
+  declared = each(expires_10m_closes_1h, other)
   original = Bandit<Text>.new(declared)
   expect original.policy() == declared
   expect restore_texts(save_texts(original)).policy() == declared
@@ -76,7 +68,7 @@ test "tickets from before a restart can be reported and corrected" {
 }
 
 test "a report that's redelivered after a restart undoes its correction" {
-  var original = Bandit<Text>.new(policy), rng = random.new(1)
+  var original = Bandit<Text>.new(expires_10m_closes_1h), rng = random.new(1)
   a = original.add("A")
   ticket = original.choose(edit rng, start).ticket
   expect original.report(ticket, :success, start + 1m) == :recorded
@@ -90,7 +82,7 @@ test "a report that's redelivered after a restart undoes its correction" {
 }
 
 test "a value that was added twice is two options, even after a restart" {
-  var original = Bandit<Text>.new(policy), rng = random.new(1)
+  var original = Bandit<Text>.new(expires_10m_closes_1h), rng = random.new(1)
   first = original.add("A")
   second = original.add("A")
   expect first.number == 0 and second.number == 1
@@ -107,7 +99,7 @@ test "a value that was added twice is two options, even after a restart" {
 }
 
 test "a ticket that a failed choice closed is still closed after a restart" {
-  var original = Bandit<Text>.new(policy), rng = random.new(1)
+  var original = Bandit<Text>.new(expires_10m_closes_1h), rng = random.new(1)
   a = original.add("A")
   ticket = original.choose(edit rng, start).ticket
   _ = original.retire(a)
@@ -204,7 +196,7 @@ test "an application has to be able to read the options, apart from retired ones
 }
 
 test "a restored bandit has a latest time only if the saved one did" {
-  var original = Bandit<Text>.new(policy)
+  var original = Bandit<Text>.new(expires_10m_closes_1h)
   restored = restore_texts(save_texts(original))
   expect restored.latest_time() is none and restored.counts() == Counts {}
   expect restored.ids().is_empty()
@@ -214,10 +206,8 @@ test "a restored bandit has a latest time only if the saved one did" {
   expect restore_texts(save_texts(original)).latest_time() == time
 }
 
-unique type Connection { host: Text }
-
 test "options that can't be copied can be saved" {
-  var mirrors = Bandit<Connection>.new(policy)
+  var mirrors = Bandit<Connection>.new(expires_10m_closes_1h)
   id = mirrors.add(Connection { host: "north" })
   save = mirrors.save(connection => copy connection.host.bytes)
   restored = Bandit<Connection>.restore(save, written => Connection { host: try written.utf8() })
@@ -225,7 +215,7 @@ test "options that can't be copied can be saved" {
 }
 
 test "an option may be none, and be written as no bytes" {
-  var discounts = Bandit<u8?>.new(policy)
+  var discounts = Bandit<u8?>.new(expires_10m_closes_1h)
   ids = [discounts.add(none), discounts.add(10)]
   save = discounts.save(discount => if discount is some(percent) { [percent] } else { [] })
   restored = Bandit<u8?>.restore(save, written => some(written.first()))

@@ -2,11 +2,11 @@
 
 import bandit { Bandit, Counts, Ticket }
 import random
-import ./helpers { hourly, start }
+import ./helpers { expires_3h_closes_5h, start }
 
 // Returns a new bandit and its first ticket.
 fn with_ticket(seed: Int) -> (Bandit<Text>, Ticket) {
-  var colors = Bandit<Text>.new(hourly), rng = random.new(seed)
+  var colors = Bandit<Text>.new(expires_3h_closes_5h), rng = random.new(seed)
   _ = colors.add("red")
   ticket = colors.choose(edit rng, start).ticket
   (colors, ticket)

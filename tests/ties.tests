@@ -2,11 +2,13 @@
 
 import bandit { Bandit, Evidence }
 import random
-import ./helpers { hourly, start }
+import ./helpers { expires_3h_closes_5h, start }
 
 // Checks that options with the same prior get equal shares, to within six standard errors.
 fn expect_equal_shares(count: Size, prior: Evidence) {
-  var options = Bandit<Int>.new(hourly), rng = random.new(1), times = List.filled(count, 0)
+  var options = Bandit<Int>.new(expires_3h_closes_5h)
+  var rng = random.new(1)
+  var times = List.filled(count, 0)
   for n in 0..count { _ = options.add(n, prior) }
   for _ in 0..1000 { times[options.choose(edit rng, start).option] += 1 }
   fair = 1.0 / F64(count)

@@ -2,7 +2,7 @@
 
 import bandit { Bandit, Evidence, LateReports, Outcome, Policy, Ticket, Unanswered }
 import random { Rng }
-import ./helpers { hourly, restore_texts, save_texts, start }
+import ./helpers { expires_3h_closes_5h, forever, restore_texts, save_texts, start }
 
 // A call's number picks an option, or a ticket, counting back from the newest.
 type Call = add(Evidence) | retire(u8) | choose | come_back(u8) | report(u8, Outcome) | advance
@@ -103,10 +103,9 @@ test "a twin gives the same answers, whatever the policy, priors and times" (
 }
 
 test "a twin gives the same answers at the first and last possible times" {
-  forever = Duration.from_seconds(Int.max_value())
   limit = each(1us, forever)
   policy = Policy {
-    ..hourly,
+    ..expires_3h_closes_5h,
     expire_after: limit,
     close_after: limit,
     half_life: each(1us, forever),
@@ -129,9 +128,9 @@ test "a weight that rounding has left above its count still restores" {
   }
 
   for pick in 1..200 { calls.push((:report(u8(pick), :failure), start)) }
-  var run = Run { options: Bandit<Text>.new(hourly), rng: random.new(1) }
+  var run = Run { options: Bandit<Text>.new(expires_3h_closes_5h), rng: random.new(1) }
   for (call, now) in calls { _ = run.make(call, now) }
   standing = run.options.standing(run.options.ids()[0])
   expect standing.successes == 1 and standing.faded.successes > 1.0
-  compare(hourly, calls)
+  compare(expires_3h_closes_5h, calls)
 }
