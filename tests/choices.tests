@@ -4,11 +4,15 @@ import bandit { Bandit, Evidence, OptionId, Outcome, Policy }
 import random
 import ./helpers { expires_3h_closes_5h, start }
 
+// Whether the choices follow one another, or each is the first since the bandit was left.
+type Choices = in_a_row | each_the_first
+
 // Returns how often an option is chosen when nothing more is reported.
-fn share(take options: Bandit<Text>, id: OptionId, now: Moment) -> F64 {
-  var rng = random.new(2), times = 0
+fn share(options: Bandit<Text>, id: OptionId, now: Moment, choices: Choices = :in_a_row) -> F64 {
+  var chooser = copy options, rng = random.new(2), times = 0
   for _ in 0..10_000 {
-    if options.choose(edit rng, now).id == id { times += 1 }
+    if choices == :each_the_first { chooser = copy options }
+    if chooser.choose(edit rng, now).id == id { times += 1 }
   }
 
   F64(times) / 10_000.0
@@ -27,17 +31,6 @@ fn tried_and_untried(
 
   _ = options.add("untried")
   (options, tried)
-}
-
-// Returns how often an option is chosen when each choice is the first since the bandit was left.
-fn share_of_first_choices(options: Bandit<Text>, id: OptionId, now: Moment) -> F64 {
-  var rng = random.new(2), times = 0
-  for _ in 0..10_000 {
-    var left = copy options
-    if left.choose(edit rng, now).id == id { times += 1 }
-  }
-
-  F64(times) / 10_000.0
 }
 
 fn some_of_each(successes: Size, failures: Size) -> List<Outcome> {
@@ -61,7 +54,7 @@ test "old evidence fades, until the option is as good as untried" {
 
 test "the first choice after a quiet spell sees how the evidence has faded" {
   (options, tried) = tried_and_untried(List.filled(8, Outcome.failure))
-  expect share_of_first_choices(options, tried, start + 2h).is_near(1.0 / 4.0, 0.02)
+  expect share(options, tried, start + 2h, :each_the_first).is_near(1.0 / 4.0, 0.02)
 }
 
 test "the first choice after a quiet spell sees the tickets that have expired" {
@@ -72,7 +65,7 @@ test "the first choice after a quiet spell sees the tickets that have expired" {
   for _ in 0..8 { _ = options.choose(edit rng, start) }
   _ = options.add("untried")
   (age, expected) = each((3h - 1us, 0.5), (3h, once_expired))
-  expect share_of_first_choices(options, silent, start + age).is_near(expected, 0.02)
+  expect share(options, silent, start + age, :each_the_first).is_near(expected, 0.02)
 }
 
 test "pending tickets don't count against an option" {
