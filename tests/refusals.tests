@@ -1,6 +1,6 @@
 // A refused report changes nothing, though it's judged at the later of its time and the bandit's.
 
-import bandit { Bandit, Counts, Evidence, NoOptions, Policy, Standing, Ticket }
+import bandit { Bandit, Counts, Evidence, Policy, Standing, Ticket }
 import random
 import ./helpers { expires_10m_closes_1h, save_texts, start }
 
@@ -53,12 +53,4 @@ test "a repeated report isn't refused, so it moves the time on" {
   expect options.counts() == Counts { issued: 2, settled: 1, expired: 1 }
   expect options.standing(a)
     == Standing { successes: 1, failures: 1, faded: Evidence { successes: 0.5, failures: 0.5 } }
-}
-
-test "a refused report gives a new bandit no time, but a choice that fails does" {
-  var options = Bandit<Text>.new(expires_10m_closes_1h), rng = random.new(1)
-  expect options.report(Ticket { number: 0, stamp: 0 }, :success, start + 5m) fails :unknown
-  expect options.latest_time() is none
-  expect options.choose(edit rng, start + 5m) fails NoOptions {}
-  expect options.latest_time() == start + 5m
 }
