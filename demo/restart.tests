@@ -1,37 +1,37 @@
 import bandit { Counts }
 import sim
-import system { FakeDisk, FakeEnv, FakeLog, FakeStdout }
-import server/scenarios { move_clock, read_file_bytes, run_command, start_command }
+import server/scenarios { move_clock, read_file, read_file_bytes, run_command, start_command }
 import server/scenarios { wait, write_file }
+import ../tests/helpers as fixtures { restore_texts, save_texts }
 import ./helpers { Outage }
 
 const readme: Str = embed "../README.md"
 const source: Str = embed "restart.stet"
 
-// Runs the program, and returns the ticket that it printed.
-fn run(arguments: List<Text>) -> Text {
-  var stdout = FakeStdout.new()
-  env = FakeEnv { arguments }
-  code = with Console = edit stdout, Env = env { main() }
-  expect code == 0
-  stdout.out.utf8_lossy().trim().cut_last(' ').1 else panic("the ticket comes last")
-}
-
-test "tickets outlive a run, and the time between runs counts"
-    with Fs, Disk, FileInfo, FileControl = FakeDisk.new() {
-  first = run([])
-  _ = run([])
-  sim.sleep(10m)
-  _ = run([first])
-  expect load().counts() == Counts { issued: 3, pending: 1, settled: 1, expired: 1 }
+// Gives the program a save with one option.
+fn write_save(saved_policy: Policy, latest_time: Moment? = none) {
+  var mirrors = Bandit<Text>.new(saved_policy)
+  if latest_time is some(time) { mirrors.advance(time) }
+  _ = mirrors.add("west")
+  write_file("mirrors.save", save_texts(mirrors))
 }
 
 fn saved() -> Bandit<Text> {
-  save = read_file_bytes("mirrors.save") else panic("a run has saved")
-  Bandit<Text>.restore(save, written => written.utf8())
+  restore_texts(read_file_bytes("mirrors.save") else panic("a run has saved"))
 }
 
 fn ticket_in(printed: Str) -> Ticket? { Ticket.read(try printed.trim().cut_last(' ').1) }
+
+test "tickets outlive a run, and the time between runs counts" with scenarios {
+  scenarios.run(main, autostart: false, () => {
+    first = run_command("")
+    expect first.exit_code == 0 and run_command("").exit_code == 0
+    ticket = ticket_in(first.stdout) else panic("a run prints its ticket")
+    wait(10m)
+    expect run_command("{ticket}").exit_code == 0
+    expect saved().counts() == Counts { issued: 3, pending: 1, settled: 1, expired: 1 }
+  })
+}
 
 test "a run says which of its arguments it couldn't use, and carries on" with scenarios {
   scenarios.run(main, autostart: false, () => {
@@ -76,14 +76,6 @@ test "however runs overlap or are killed, no printed ticket is lost and no later
       }
     }
   })
-}
-
-// Gives the program a save with one option.
-fn write_save(saved_policy: Policy, latest_time: Moment? = none) {
-  var mirrors = Bandit<Text>.new(saved_policy)
-  if latest_time is some(time) { mirrors.advance(time) }
-  _ = mirrors.add("west")
-  write_file("mirrors.save", mirrors.save(name => copy name.bytes))
 }
 
 test "a save with another policy gets a warning, and is used" with scenarios {
@@ -162,11 +154,11 @@ test "the clock carries on from the save, if the wall clock has been set back" {
   expect clock.now() == latest_time + 10m
 }
 
-test "a save that's refused isn't written over"
-    with Fs, Disk, FileInfo, FileControl = FakeDisk.new() {
-  io.save("mirrors.save", "a shopping list")
-  code = with Console = FakeStdout.new(), Env = FakeEnv.new(), Log = FakeLog.new() { main() }
-  expect code == 1 and io.read("mirrors.save") == "a shopping list".bytes
+test "a save that's refused isn't written over" with scenarios {
+  scenarios.run(main, autostart: false, () => {
+    write_file("mirrors.save", "a shopping list")
+    expect run_command("").exit_code == 1 and read_file("mirrors.save") == "a shopping list"
+  })
 }
 
 test "the policy moves away from a silent option" (outage: Outage) {
