@@ -37,7 +37,7 @@ fn main() {
 }
 ```
 
-This program is demo/mirrors.stet. demo/main.stet is a longer one, in which a newsletter follows its best subject line as tastes change. Run it with `stet run demo/main.stet`.
+This program is demo/mirrors.stet. demo/newsletter.stet is a longer one, in which a newsletter follows its best subject line as tastes change. Run it with `stet run demo/newsletter.stet`.
 
 ## The policy
 Every field has to be declared. Times run from a ticket's issue, and `0s < expire_after <= close_after`.

@@ -16,7 +16,7 @@ const policy = Policy {
 }
 
 fn main() {
-  // A real program would seed this from Random, and use Clock.now() for the time.
+  // A real program would seed this from Random and use a steady clock, as mirrors.stet does.
   var rng = random.new(1), readers = Readers { rng: random.new(2) }
   var subjects = Bandit<Text>.new(policy)
   _ = subjects.add("News")
