@@ -4,7 +4,7 @@
 import bandit { Bandit, Counts, Effect, OptionId, Outcome, Policy, Refusal, Status, Ticket }
 import bandit { LateReports, Unanswered }
 import bytes
-import random
+import random { Rng }
 import ./helpers { start }
 
 // Times are in whole ticks and limits are small, so that steps often land right on a deadline.
@@ -28,9 +28,26 @@ data Rules {
   half_life: Limit?,
 } where expire_after <= close_after
 
+fn Rules.policy(self) -> Policy {
+  Policy {
+    expire_after: @expire_after * @scale.tick,
+    unanswered: @unanswered,
+    late_reports: @late_reports,
+    close_after: @close_after * @scale.tick,
+    half_life: @half_life.map(ticks => ticks * @scale.tick),
+  }
+}
+
 data Attempt { ticket: Ticket, id: OptionId, time: Int, last_report: Outcome? = none }
 
 type Model { rules: Rules, time: Int = 0, attempts: List<Attempt> = [] }
+
+// Returns what a caller's clock shows if it's this far from the latest time.
+fn Model.clock(self, jump: Jump) -> Moment {
+  @rules.scale.first + (@time + jump) * @rules.scale.tick
+}
+
+fn Model.advance(edit self, jump: Jump) { @time += max(jump, 0) }
 
 fn Model.status(self, attempt: Attempt) -> Status {
   if attempt.last_report is some(outcome) { return :settled(outcome) }
@@ -73,7 +90,7 @@ fn Model.weights(self, id: OptionId, outcome: Outcome) -> List<F64> {
 }
 
 fn Model.expect_same(self, real: Bandit<Int>, ids: [OptionId]) {
-  expect real.latest_time() == @rules.scale.first + @time * @rules.scale.tick
+  expect real.latest_time() == @clock(0)
   for number in -1..=ids.size { expect real.id_of(number) == ids.get(number) }
   expect real.counts() == Counts {
     issued: @attempts.size,
@@ -112,102 +129,136 @@ type Step =
 type Stamp = as_issued | altered
 
 fn compare(rules: Rules, steps: [Step]) {
-  var real = Bandit<Int>.new(Policy {
-    expire_after: rules.expire_after * rules.scale.tick,
-    unanswered: rules.unanswered,
-    late_reports: rules.late_reports,
-    close_after: rules.close_after * rules.scale.tick,
-    half_life: rules.half_life.map(ticks => ticks * rules.scale.tick),
-  })
-
-  real.advance(rules.scale.first)
-  var model = Model { rules }, rng = random.new(1), ids = [real.add(0)].list(), active = copy ids
+  var pair = Pair(rules)
   for step in steps {
-    match step {
-      :add => {
-        id = real.add(ids.size)
-        ids.push(id)
-        active.push(id)
-      }
-      :retire(pick) => {
-        number = picked(ids.size, pick)
-        expect real.retire(ids[number]) == if active.has(ids[number]) { some(number) } else { none }
-        active.retain(id => id != ids[number])
-      }
-      :choose(jump) => {
-        now = model.read_clock(jump)
-        choice = (some(real.choose(edit rng, now))) catch _ { none }
-        expect (choice is none) == active.is_empty()
-        if choice is some(made) {
-          expect active.has(made.id) and ids[made.option] == made.id
-          model.attempts.push(Attempt { ticket: made.ticket, id: made.id, time: model.time })
-        }
-      }
-      :come_back(pick, stamp, jump) => if not model.attempts.is_empty() {
-        now = model.read_clock(jump)
-        var earlier = copy model.attempts[picked(model.attempts.size, pick)].ticket
-        if stamp == :altered { earlier.stamp ^= 1 }
-        var twin = copy real, same_rng = copy rng
-        choice = (some(real.choose_again(edit rng, earlier, now))) catch _ { none }
-        expect (choice is none) == active.is_empty()
-        if choice is some(made) {
-          expect ids[made.option] == made.id and made.ticket.number == model.attempts.size
-          if model.kept_option(earlier, active) is some(id) {
-            expect made.origin == :kept and made.id == id
-          } else {
-            expect made.origin == :drawn
-            expect twin.choose_id(edit same_rng, now) == (made.id, made.ticket)
-          }
-
-          model.attempts.push(Attempt { ticket: made.ticket, id: made.id, time: model.time })
-        }
-      }
-      :report(pick, outcome, jump) => if not model.attempts.is_empty() {
-        ticket = model.attempts[picked(model.attempts.size, pick)].ticket
-        model.compare_report(edit real, ticket, outcome, jump)
-      }
-      :report_unissued(pick, jump) => {
-        // This has an issued ticket's number and another stamp, or else the next number.
-        number = picked(model.attempts.size + 1, pick)
-        stamp = ~(model.attempts.get(number)?.ticket.stamp else 0)
-        model.compare_report(edit real, Ticket { number, stamp }, :success, jump)
-      }
-      :advance(jump) => real.advance(model.read_clock(jump))
-      :restart => {
-        save = real.save(option => bytes.encode(option))
-        real = Bandit<Int>.restore(save, written => bytes.try_decode<Int>(written))
-      }
-    }
-
-    expect real.ids() == active
-    model.expect_same(real, ids)
+    pair.apply(step)
+    expect pair.real.ids() == pair.active
+    pair.model.expect_same(pair.real, pair.ids)
   }
+}
+
+// A bandit and its model. Each method takes a step in both, and checks the bandit's answer.
+type Pair {
+  real: Bandit<Int>,
+  model: Model,
+  rng: Rng,
+  ids: List<OptionId> = [],  // Every id that was given out. An option's value is its place here.
+  active: List<OptionId> = [],
+}
+
+fn Pair.new(rules: Rules) -> Pair {
+  var pair = Pair {
+    real: Bandit<Int>.new(rules.policy()),
+    model: Model { rules },
+    rng: random.new(1),
+  }
+
+  pair.advance(0)
+  pair.add()
+  pair
+}
+
+fn Pair.apply(edit self, step: Step) {
+  match step {
+    :add => @add()
+    :retire(pick) => @retire(pick)
+    :choose(jump) => @choose(jump)
+    :come_back(pick, stamp, jump) => @come_back(pick, stamp, jump)
+    :report(pick, outcome, jump) => if @picked_ticket(pick) is some(ticket) {
+      @report(ticket, outcome, jump)
+    }
+    :report_unissued(pick, jump) => @report(@unissued_ticket(pick), :success, jump)
+    :advance(jump) => @advance(jump)
+    :restart => @restart()
+  }
+}
+
+fn Pair.add(edit self) {
+  id = @real.add(@ids.size)
+  @ids.push(id)
+  @active.push(id)
+}
+
+fn Pair.retire(edit self, pick: u8) {
+  option = picked(@ids.size, pick)
+  id = @ids[option]
+  expect @real.retire(id) == if @active.has(id) { some(option) } else { none }
+  @active.retain(other => other != id)
+}
+
+fn Pair.choose(edit self, jump: Jump) {
+  now = @model.clock(jump)
+  @model.advance(jump)
+  choice = @real.choose(edit @rng, now) catch _ {
+    expect @active.is_empty()
+    return
+  }
+
+  @add_attempt(choice.option, choice.id, choice.ticket)
+}
+
+fn Pair.come_back(edit self, pick: u8, stamp: Stamp, jump: Jump) {
+  var earlier = @picked_ticket(pick) else return
+  if stamp == :altered { earlier.stamp ^= 1 }
+  now = @model.clock(jump)
+  @model.advance(jump)
+  var twin = copy @real, same_rng = copy @rng
+  choice = @real.choose_again(edit @rng, earlier, now) catch _ {
+    expect @active.is_empty()
+    return
+  }
+
+  if @model.kept_option(earlier, @active) is some(id) {
+    expect choice.origin == :kept and choice.id == id
+  } else {
+    expect choice.origin == :drawn
+    expect twin.choose_id(edit same_rng, now) == (choice.id, choice.ticket)
+  }
+
+  @add_attempt(choice.option, choice.id, choice.ticket)
+}
+
+// Checks what's true of any choice or return, and gives the model its ticket.
+fn Pair.add_attempt(edit self, option: Int, id: OptionId, ticket: Ticket) {
+  expect @active.has(id) and @ids[option] == id and ticket.number == @model.attempts.size
+  @model.attempts.push(Attempt { ticket, id, time: @model.time })
 }
 
 type Answer = done(Effect) | refused(Refusal)
 
 // A report is judged by a model whose time has moved on, which is kept only if the report is taken.
-fn Model.compare_report(
-  edit self,
-  edit real: Bandit<Int>,
-  ticket: Ticket,
-  outcome: Outcome,
-  jump: Jump,
-) {
-  var later = copy self
-  now = later.read_clock(jump)
-  answer = (Answer.done(real.report(ticket, outcome, now))) catch why { :refused(why) }
+fn Pair.report(edit self, ticket: Ticket, outcome: Outcome, jump: Jump) {
+  now = @model.clock(jump)
+  var later = copy @model
+  later.advance(jump)
+  answer = (Answer.done(@real.report(ticket, outcome, now))) catch why { :refused(why) }
   expect answer == ((Answer.done(later.report(ticket, outcome))) catch why { :refused(why) })
-  if answer is :done(_) { self = later }
+  if answer is :done(_) { @model = later }
+}
+
+fn Pair.advance(edit self, jump: Jump) {
+  @real.advance(@model.clock(jump))
+  @model.advance(jump)
+}
+
+// This leaves the model alone, since a restart should change nothing.
+fn Pair.restart(edit self) {
+  save = @real.save(option => bytes.encode(option))
+  @real = Bandit<Int>.restore(save, written => bytes.try_decode<Int>(written))
+}
+
+fn Pair.picked_ticket(self, pick: u8) -> Ticket? {
+  if @model.attempts.is_empty() { return none }
+  @model.attempts[picked(@model.attempts.size, pick)].ticket
+}
+
+// This has an issued ticket's number and another stamp, or else the next number.
+fn Pair.unissued_ticket(self, pick: u8) -> Ticket {
+  number = picked(@model.attempts.size + 1, pick)
+  Ticket { number, stamp: ~(@model.attempts.get(number)?.ticket.stamp else 0) }
 }
 
 fn picked(size: Int, pick: u8) -> Int { size - 1 - Int(pick) % size }
-
-fn Model.read_clock(edit self, jump: Jump) -> Moment {
-  now = @rules.scale.first + (@time + jump) * @rules.scale.tick
-  if jump > 0 { @time += jump }
-  now
-}
 
 test "it agrees with the model" (rules: Rules, steps: List<Step>) { compare(rules, steps) }
 
