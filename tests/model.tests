@@ -262,6 +262,34 @@ fn picked(size: Int, pick: u8) -> Int { size - 1 - Int(pick) % size }
 
 test "it agrees with the model" (rules: Rules, steps: List<Step>) { compare(rules, steps) }
 
+// The long run's mix. Each kind of step comes up in proportion to its weight.
+table StepKind      | weight: Size {
+  add               | 2
+  retire            | 1
+  choose            | 13
+  report            | 14
+  restart           | 3
+  come_back         | 6
+  come_back_altered | 1
+  report_unissued   | 2
+}
+
+fn random_step(edit rng: Rng) -> Step {
+  jump = if rng.chance(0.2) { rng.between(-1, 2) } else { 0 }
+  outcome: Outcome = if rng.chance(0.5) { :success } else { :failure }
+  kinds = StepKind.all.flat_map(kind => List.filled(kind.weight, kind))
+  match kinds[rng.below(kinds.size)] {
+    :add => :add
+    :retire => :retire(u8(rng.below(4)))
+    :choose => :choose(jump)
+    :report => :report(u8(rng.below(25)), outcome, jump)
+    :restart => :restart
+    :come_back => :come_back(u8(rng.below(40)), :as_issued, jump)
+    :come_back_altered => :come_back(u8(rng.below(4)), :altered, jump)
+    :report_unissued => :report_unissued(u8(rng.below(25)), rng.between(-2, 4))
+  }
+}
+
 // Generated lists are short, so they seldom have many tickets open at once.
 test "it agrees with the model over a long and busy run, under each kind of policy" {
   rules = Rules {
@@ -274,20 +302,5 @@ test "it agrees with the model over a long and busy run, under each kind of poli
   }
 
   var rng = random.new(3)
-  steps = List.filled_by(400, _ => {
-    jump = if rng.chance(0.2) { rng.between(-1, 2) } else { 0 }
-    outcome: Outcome = if rng.chance(0.5) { :success } else { :failure }
-    match rng.below(42) {
-      0 | 1 => Step.add
-      2 => Step.retire(u8(rng.below(4)))
-      3..=15 => Step.choose(jump)
-      30..=32 => Step.restart
-      33..=38 => Step.come_back(u8(rng.below(40)), :as_issued, jump)
-      39 => Step.come_back(u8(rng.below(4)), :altered, jump)
-      40 | 41 => Step.report_unissued(u8(rng.below(25)), rng.between(-2, 4))
-      else => Step.report(u8(rng.below(25)), outcome, jump)
-    }
-  })
-
-  compare(rules, steps)
+  compare(rules, List.filled_by(400, _ => random_step(edit rng)))
 }
