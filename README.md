@@ -1,7 +1,12 @@
 # bandit
-A Stet package that shifts choices toward the most successful option by Thompson sampling, while outcomes arrive late, get corrected or never come at all. You supply options of any type, the time and a random generator. Each choice comes with a ticket for reporting its outcome.
+This Stet package is for a program that has several ways to do something, such as mirrors to download from or subject lines to send, and learns only later whether each attempt worked. It shifts your choices toward the most successful option, even if outcomes arrive late, get corrected or never come at all.
 
-Add it to a project with `stet add PATH_TO_THIS_FOLDER local/bandit`.
+It uses Thompson sampling, which draws a plausible success rate for each option from its record, and picks the highest. Options can join or retire at any time, and old evidence fades.
+
+## Getting started
+Add the package to your project with `stet add PATH_TO_THIS_FOLDER local/bandit`.
+
+Make a bandit with a policy, and add your options, which can be of any type. To get a choice, give it the time and a random generator. Each choice comes with a ticket, which you keep until you can report how the attempt went.
 
 ```stet
 import local/bandit { Bandit, Policy }
@@ -37,7 +42,35 @@ fn main() {
 }
 ```
 
-This program is demo/mirrors.stet. demo/newsletter.stet is a longer one, in which a newsletter follows its best subject line as tastes change. Run it with `stet run demo/newsletter.stet`.
+Save this as src/main.stet, and run it with `stet run src/main.stet`. It prints a line such as `trying north, with ticket 0-9f3a01bc`.
+
+In this folder, the same program is demo/mirrors.stet. In a longer example, a newsletter follows its best subject line as tastes change. Run that with `stet run demo/newsletter.stet`.
+
+A ticket is *pending* until you report it, and is then *settled*. If no report comes in time, it has *expired*. In all three states it's *open*, until it's old enough to be *closed*, after which it takes no more reports. The policy sets both deadlines.
+
+## Warnings
+**Silence and new options**
+- **Count silence as failure, unless it says nothing about the option.** If you ignore it, a mirror that stops answering keeps its good record, and can keep its traffic for weeks. And if you only hear of successes, as with clicks, every option will seem to succeed every time.
+- **Where silence counts as failure, keep `expire_after` a small part of the half-life,** and accept late reports. Such a failure takes `expire_after` to show, which flatters what was chosen lately. With rates of 5% and 3% and a half-life of a day, the better option got 96% of the choices with `expire_after` at an hour, 91% at four hours and 65% at a day.
+- **A prior only softens a poor newcomer's rush of choices.** A new option might have any rate, so where rates are low it can get most of the choices until its first outcomes arrive. A short `expire_after` helps too.
+
+**Reports and returns**
+- **Drop stale reports, since a redelivered report undoes its correction.** The report that's given last wins, so take care if your queue can reorder or redeliver them.
+- **Check who is reporting.** A ticket isn't a secret.
+- **Limit one visitor's returns.** Each counts as a separate attempt, so a frequent visitor weighs more in an option's record. Twenty thousand unanswered ones kept the best option under 1% of the choices for five days.
+- **A visitor who keeps coming back stays on a poor option until you retire it.** Kept options aren't spread by how likely each is to be the best, as drawn ones are.
+
+**Time**
+- **Use a steady clock, and never a time that came with a report.** A wrong time can't be told from a quiet spell, so it counts in any call but a refused report. That includes a report that's taken, and a choice that fails with `NoOptions`. One that's far in the future fades the evidence away and closes every ticket, and then nothing expires, fades or is freed until your clock catches up. A save keeps that time too.
+- **If you save a bandit, your clock has to carry on from run to run.** One that starts from zero would stall the bandit until it caught up. The example under "Restarting" has a clock to copy, which trusts the wall clock not to be far ahead when a run starts.
+- **A wall clock that's behind the save hides the true downtime,** as after it's been set back. That example doesn't guess the downtime, so until the clock catches up, tickets expire and evidence fades only while a run lasts.
+
+**Saves and ids**
+- **A restore forgets all that happened after the save,** including reports and retirements. So an option that you retired since can be chosen again.
+- **Drop stale ids.** An id is only for the bandit that gave it, and those restored from its later saves. An option that you added after a save is gone once you restore it, and its number goes to the next that's added. A stale id, or another bandit's, names a different option or none, so `retire` may take out the wrong one, and `standing` may panic.
+- **Seed each run afresh.** A ticket that another bandit issued, or that a restore forgot, is refused only if the random numbers differed. If you repeat a seed, it can be taken for the new ticket with its number, and credit the wrong option.
+- **A restored bandit uses its save's policy and options,** whatever your program now declares. Options can still be added and retired, but changing the policy means starting afresh, without the save's evidence or tickets.
+- **Protect your saves.** Their checksum is only against accidents. Someone who can write to them can forge evidence, though not a bandit that breaks what's proved below.
 
 ## The policy
 Every field has to be declared. Times run from a ticket's issue, and `0s < expire_after <= close_after`.
@@ -50,17 +83,15 @@ Every field has to be declared. Times run from a ticket's issue, and `0s < expir
 | `close_after` | When a ticket is closed. Its memory is freed, it takes no more reports, and what it counted as stands. |
 | `half_life` | How long it takes an outcome's weight to halve, or `none` if evidence never fades. Make it well over the usual delay, or outcomes will have faded when they arrive. |
 
-Ignoring unanswered tickets is only safe where silence says nothing about the option. Otherwise count them as failures. If you don't, a mirror that stops answering keeps its good record, and can keep its traffic for weeks. And if you only hear of successes, as with clicks, every option will seem to succeed every time. A failure that's counted from silence takes `expire_after` to show, which flatters what was chosen lately, so keep it short and accept late reports.
-
 ## The calls
 | Call | What it does |
 |-|-|
 | `add(option, prior)` | Adds an option, and returns its id. |
 | `retire(id)` | Takes an option out and returns it. Its tickets can still be reported. |
 | `choose(edit rng, now)` | Draws a rate for each option from Beta(1 + successes, 1 + failures), by their faded weights. It returns the `option` that drew the highest, its `id` and a `ticket`, or fails with `NoOptions`. |
-| `choose_id(edit rng, now)` | The same, but returns `(id, ticket)` and doesn't copy the option. |
+| `choose_id(edit rng, now)` | Does the same, but returns `(id, ticket)` and doesn't copy the option. |
 | `choose_again(edit rng, earlier, now)` | Chooses for a visitor who has come back with an earlier ticket. It returns what `choose` does, and an `origin` of `:kept` or `:drawn`. See "Return visits". |
-| `choose_id_again(edit rng, earlier, now)` | The same, but returns `(id, ticket, origin)` and doesn't copy the option. |
+| `choose_id_again(edit rng, earlier, now)` | Does the same, but returns `(id, ticket, origin)` and doesn't copy the option. |
 | `report(ticket, outcome, now)` | Records `:success` or `:failure`, in place of any earlier report. It returns `:recorded`, `:recorded_late`, `:corrected` or `:repeated`, or fails with `:unknown`, `:expired` or `:closed`, and then changes nothing. |
 | `advance(now)` | Expires and closes the tickets that are due, as choices also do, and reports that are taken. |
 | `get(id)`, `ids()` | Return an option, and the ids of those that haven't retired. |
@@ -76,11 +107,9 @@ Ignoring unanswered tickets is only safe where silence says nothing about the op
 The last three answer as of that latest time.
 
 - **The time** never goes back for a bandit. A report is judged at the later of its own time and the bandit's, and leaves the time alone if it's refused. So a ticket whose report was refused as expired or closed can still be pending, until another call moves the time.
-- **A wrong time** can't be told from a quiet spell, so it counts in any call but a refused report. That includes a report that's taken, and a choice that fails with `NoOptions`. One that's far in the future fades the evidence away and closes every ticket, and then nothing expires, fades or is freed until your clock catches up. A save keeps that time too. So use a steady clock, as the examples do, and never a time that came with a report.
-- **A redelivered report** undoes its correction, since the report that's given last wins. If your queue can reorder or redeliver reports, drop the stale ones.
-- **The prior** is optional. Without one, a new option might have any rate, so where rates are low it gets most of the choices until its first outcomes arrive. `Evidence { successes: 1.0, failures: 50.0 }` says to expect about 4%. A prior doesn't fade.
-- **A ticket** can leave the process as text: print it, and read it back with `Ticket.read(text)`. It also fits in your own JSON or Bytes types. Its random stamp catches a ticket from another bandit, or one that a restore forgot, if their generators differed. It isn't a secret, so check who is reporting.
-- **An id** is only for the bandit that gave it, and those restored from its later saves. To store one, keep its `number`. In another, it names a different option or none, so `retire` may take out the wrong one, and `standing` may panic.
+- **The prior** is optional, and doesn't fade. `Evidence { successes: 1.0, failures: 50.0 }` says to expect a rate of about 4%. Without one, every rate starts out equally plausible.
+- **A ticket** can leave the process as text: print it, and read it back with `Ticket.read(text)`. It also fits in your own JSON or Bytes types. It has a number, and a random stamp that tells it from another bandit's ticket with that number.
+- **An id** can be stored as its `number`, which `id_of` turns back.
 - **A bandit** takes 24 to 48 bytes of memory for each open ticket. After a busy spell, it frees the spare memory once under a quarter as many are open. It keeps a small record for each option that it ever had. A choice takes about 30 ns for each option, and a report takes constant time, apart from the tickets that come due.
 
 ## Return visits
@@ -104,7 +133,6 @@ An ordinary choice is just what `choose` would give, including its `NoOptions`. 
 
 - **The new ticket** is like any other, with the next number, its own stamp and its own deadlines. Report this visit's outcome with it. The earlier ticket is left as it was, and still takes its own report or expires.
 - **The next return** can use either ticket while it's open, even after a restore. Store the newest, since it closes last. `close_after` is then how long a visitor can stay away and keep their option.
-- **Kept options aren't spread by how likely each is to be the best,** as drawn ones are. A visitor who keeps coming back stays on a poor option until you retire it. Each of their visits counts as a separate attempt, so a frequent visitor weighs more in that option's record.
 
 ## Restarting
 A save holds the policy, the latest time, the options with their ids and priors, every record, the counts and the open tickets. A restored bandit carries on exactly: the same calls, times and random numbers give the same answers, to the last digit. The generator stays yours, and isn't saved.
@@ -186,12 +214,9 @@ fn main() {
 }
 ```
 
-- **The save's policy and options** are the ones in use, whatever your program now declares. Options can still be added and retired, but changing the policy means starting afresh, without the save's evidence or tickets. The example warns on standard error if the save's policy isn't its own, and carries on. To start it afresh, remove mirrors.save.
+- **The example warns** on standard error, and carries on, if the save's policy isn't its own. It also says how far the wall clock is behind the save, in each run where it is. To start it afresh, remove mirrors.save.
 - **Options** can be of any type. `write_option` returns an option's bytes, and `read_option` turns them back, or returns none. A retired option isn't written, though its record and its tickets are.
-- **Downtime** counts like any quiet spell. Restoring doesn't move the time, and the next choice, `advance` or report that's taken does. So your clock has to carry on from run to run. One that starts from zero would stall the bandit until it caught up. The example trusts the wall clock not to be far ahead when a run starts.
-- **A wall clock that's behind the save,** as after it's been set back, hides the true downtime, and the example doesn't guess it. Time between runs doesn't count until the clock catches up, so meanwhile tickets expire and evidence fades only while a run lasts. Each such run says on standard error how far behind the clock is, and carries on.
-- **A restore goes back to the save.** All that happened afterwards is forgotten, including reports and retirements, so an option that you retired since can be chosen again. An option that you added since is gone, and its number will go to the next that's added, so drop its id.
-- **A ticket that was issued after the save** is refused, even once its number is used again, but only if the random numbers differ. If you repeat them, it's taken for the new ticket with its number. So seed each run afresh.
+- **Downtime** counts like any quiet spell. Restoring doesn't move the time, and the next choice, `advance` or report that's taken does.
 - **The size** is about 21 bytes for each open ticket, and nothing for a closed one. Each option that the bandit ever had adds a small record. Two million open tickets take 42 MB, and well under a second to save and restore.
 
 A bad save is refused whole, with one of these. Damage to the first 12 bytes may give any of the first three.
@@ -203,10 +228,8 @@ A bad save is refused whole, with one of these. Damage to the first 12 bytes may
 | `:damaged` | It was cut short, added to or altered, or what it holds doesn't add up. |
 | `:unreadable_option(number)` | `read_option` returned none for the option with this number. |
 
-The checksum is against accidents. Someone who can write to your saves can forge evidence, though not a bandit that breaks what's proved below.
-
 ## What's proved
-These hold after any series of calls that return. Each proof is checked for options of type Int or Text. A project that imports the package proves its claims about stored state again, in its own `stet prove`.
+These hold after any series of calls that return. Each proof is checked for options of type Int or Text. To check the proofs again in a project that imports the package, run `stet prove deps`.
 
 They hold for a restored bandit too, but only starting from what its save says. An older save undoes later reports and brings back options that you've since retired, and a forged one can invent tickets and evidence. For closed tickets, a save has only totals, which are taken on trust if they add up.
 
@@ -244,15 +267,15 @@ They hold for a restored bandit too, but only starting from what its save says. 
 - A save with any one byte changed is refused.
 - `restore` never panics, whatever bytes it's given, unless your `read_option` does.
 
-## Where the proofs stop
-These are only tested.
-- **The arithmetic of fading** (src/tally.stet): that an outcome adds its weight, that this halves on time, and that a correction takes it away. Weights are compared with a model that keeps every ticket, at half-lives from a microsecond to years, and with a formula over a million outcomes.
-- **The randomness** (src/sampling.stet). The proofs say what `beta` is asked for, but nothing about its answer, or that it ends. Tests check that the draws follow the beta distribution, that each option is chosen as often as it's likely to be the best, that ties are shared equally, and that stamps differ from one bandit to another.
-- **That a drawn return matches `choose` to the last bit.** It moves the time on twice, and the proofs don't say that the second changes nothing. Tests compare the answer, the generator and the save with those of a twin that calls `choose`.
-- **That a real save is never refused.** A twin that's restored after every call is compared with a bandit that never is, and two saves of the first version are kept in tests/version_1/.
-- **The rest of refusing a save:** which reason is given, saves that are cut short or added to, the memory that forged ones take, and forged weights. A weight is checked on every restore against what its tickets could weigh, with the allowance for rounding that NOTES.md gives.
-- **The examples:** that their policies move away from a silent option, that the restart example saves every ticket that it prints, however its runs overlap or are killed, and that it warns of another policy or a clock that's behind.
-- That closed tickets' memory is freed, that a ticket reads back from its text, the failures' messages, and two million open tickets, with the size of their save, and as many returns (test/scale.stet).
+## What's only tested
+The proofs don't cover these.
+- **The arithmetic of fading** is in src/tally.stet. Tests check that an outcome adds its weight, that this halves on time, and that a correction takes it away. Weights are compared with a model that keeps every ticket, at half-lives from a microsecond to years, and with a formula over a million outcomes.
+- **The randomness** is in src/sampling.stet. The proofs say what `beta` is asked for, but nothing about its answer, or that it ends. Tests check that the draws follow the beta distribution, that each option is chosen as often as it's likely to be the best, that ties are shared equally, and that stamps differ from one bandit to another.
+- **A drawn return should match `choose` to the last bit.** It moves the time on twice, and the proofs don't say that the second changes nothing. Tests compare the answer, the generator and the save with those of a twin that calls `choose`.
+- **A real save should never be refused.** A twin that's restored after every call is compared with a bandit that never is, and two saves of the first version are kept in tests/version_1/.
+- **Refusing a bad save** is only partly proved. Tests cover which reason is given, saves that are cut short or added to, the memory that forged ones take, and forged weights. A weight is checked on every restore against what its tickets could weigh, with the allowance for rounding that NOTES.md gives.
+- **The examples** have no proofs of their own. Tests check that their policies move away from a silent option, that the restart example saves every ticket that it prints, however its runs overlap or are killed, and that it warns of another policy or a clock that's behind.
+- **Other tests** check that closed tickets' memory is freed, that a ticket reads back from its text, and that failures have the right messages. The script test/scale.stet tries two million open tickets, with the size of their save, and as many returns.
 
 ## What's checked at run time
 It isn't proved that a call never panics, except for the five named above. Each of these panics if it's false.
